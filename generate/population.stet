@@ -1,0 +1,65 @@
+// Tracks which keys are live, and keeps them in slots 0 to size - 1 so that a rank can pick one.
+//
+// Key k starts in slot k, and only keys that are in another slot are stored. So memory grows with
+// the changes, and never beyond the number of live keys.
+
+pub type Population {
+  pub readonly size: Size,
+  pub readonly next_key: Size,  // No key from here up has ever been live.
+  moved_keys: Map<Int, Int>,    // By slot.
+  moved_slots: Map<Int, Int>,   // By key.
+}
+  claim @size <= @next_key
+  claim every slot, key in @moved_keys { 0 <= slot < @size and @moved_slots.get(key) == slot }
+  claim every key, slot in @moved_slots { 0 <= key < @next_key and @moved_keys.get(slot) == key }
+
+  // A key that has moved isn't also in the slot where it started.
+  claim every key, _ in @moved_slots { key >= @size or @moved_keys.has(key) }
+
+pub fn Population.new(size: Size) -> Population {
+  claim result.size == size and result.next_key == size
+  claim every key: Int { result.has(key) == (0 <= key < size) }
+
+  Population { size, next_key: size, moved_keys: Map(), moved_slots: Map() }
+}
+
+pub fn Population.has(self, key: Int) -> Bool {
+  @moved_slots.has(key) or (0 <= key < @size and not @moved_keys.has(key))
+}
+
+pub fn Population.key_at(self, slot: Int) -> Int {
+  require 0 <= slot < @size
+  claim @has(result) and 0 <= result < @next_key
+
+  @moved_keys.get(slot) else slot
+}
+
+// Makes next_key live, in a new last slot.
+pub fn Population.insert(edit self) {
+  require @next_key < 1 << 56
+  claim @size == old @size + 1 and @next_key == old @next_key + 1
+  claim every key: Int { @has(key) == (key == old @next_key or (old self).has(key)) }
+
+  if @next_key != @size {
+    @moved_keys[@size] = @next_key
+    @moved_slots[@next_key] = @size
+  }
+
+  @size += 1
+  @next_key += 1
+}
+
+// The key in the last slot fills the gap, so every other key keeps its slot and its popularity.
+pub fn Population.delete(edit self, deleted: Int) {
+  require @has(deleted)
+  claim @size == old @size - 1 and @next_key == old @next_key
+  claim every key: Int { @has(key) == (key != deleted and (old self).has(key)) }
+
+  gap = @moved_slots.swap_remove(deleted) else deleted
+  @size -= 1
+  last_key = @moved_keys.swap_remove(@size) else @size
+  if gap != @size {
+    @moved_keys[gap] = last_key
+    @moved_slots[last_key] = gap
+  }
+}
