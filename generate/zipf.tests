@@ -1,0 +1,34 @@
+import random
+
+test "each rank is drawn as often as Zipf's law says" {
+  skew = each(0.0, 1e-300, 0.5, 0.99, 1.0 - 1e-15, 1.0, 1.0 + 1e-15, 2.5)
+  ranks = each(1, 2, 12)
+  draws = 40_000
+  var zipf = Zipf(skew), rng = random.new(1), counts = List.filled(ranks, 0)
+  _ = zipf.draw(edit rng, 1000)  // An earlier number of ranks must leave no mark.
+  for _ in 0..draws { counts[zipf.draw(edit rng, ranks) - 1] += 1 }
+
+  weights = List.filled_by(ranks, i => 1.0 / F64(i + 1).pow(skew))
+  for i, count in counts {
+    expected = F64(draws) * weights[i] / weights.sum()
+    expect F64(count).is_near(expected, 4.0 * expected.sqrt())
+  }
+}
+
+// The shares come from the sums' closed forms: 2 sqrt(n) for a skew of 1/2, and ln(n) + 0.5772
+// for 1.
+test "the hottest hundredth of a trillion ranks gets its share" {
+  (skew, share) = each((0.0, 0.01), (0.5, 0.1), (1.0, 0.8367))
+  var zipf = Zipf(skew), rng = random.new(2), hot = 0
+  for _ in 0..40_000 {
+    hot += Int(zipf.draw(edit rng, 1_000_000_000_000) <= 10_000_000_000)
+  }
+
+  expect (F64(hot) / 40_000.0).is_near(share, 0.006)
+}
+
+test "an enormous skew always draws the first rank" {
+  var zipf = Zipf(each(60.0, 1e6, F64.max_value())), rng = random.new(3)
+  ranks = each(1, 2, 1 << 53)
+  for _ in 0..1000 { expect zipf.draw(edit rng, ranks) == 1 }
+}
