@@ -1,0 +1,85 @@
+// The settings that describe a workload, and what makes them valid.
+import ./mix { Kind, Mix }
+
+// Ranks are drawn as F64s, which can't tell larger whole numbers apart.
+pub const key_limit = 1 << 53
+
+pub data Plan {
+  // Keys 0 to initial_keys - 1 are live at the start. Insertions carry on from there.
+  initial_keys: Size = 0,
+
+  // The most keys that may be live at once. With that many, an insertion is impossible.
+  capacity: Size? = none,
+
+  phases: List<Phase>,
+}
+
+pub data Phase {
+  operations: Size,
+  mix: Mix,
+
+  // The key of rank r is drawn in proportion to 1 / r^skew. 0 makes all keys equally popular.
+  skew: F64,
+
+  fallback: Fallback = Fallback {},
+}
+
+// What to emit in place of an impossible operation.
+pub data Fallback {
+  // Replaces a read, an update or a deletion when no key is live.
+  when_empty: Kind = :insert,
+
+  // Replaces an insertion when the plan's capacity is reached.
+  when_full: Kind = :update,
+}
+
+// phase is a position in the plan's list, or none if the problem isn't in one phase.
+pub data InvalidPlan { problem: Problem, phase: Int? = none }
+
+pub table Problem     | message: Str {
+  capacity_too_small  | "capacity must be at least 1, and at least initial_keys"
+  too_many_keys       | "initial_keys and all the operations must add up to at most 2^53"
+  empty_mix           | "the mix must give some kind of operation a weight"
+  bad_skew            | "skew must be finite, and 0 or more"
+  impossible_fallback | "when_empty can't need a live key, and when_full can't be an insertion"
+}
+
+InvalidPlan is Shown {
+  fn text(self) -> Text {
+    if @phase is some(index) { "phases[{index}]: {@problem.message}" } else { @problem.message }
+  }
+}
+
+internal fn Plan.check(self) fails InvalidPlan {
+  claim succeeds == @is_valid()
+
+  if @problem() is some(problem) { fail InvalidPlan { problem } }
+  for index, phase in @phases {
+    if phase.problem() is some(problem) { fail InvalidPlan { problem, phase: index } }
+  }
+}
+
+internal spec fn Plan.is_valid(self) -> Bool {
+  @problem() is none and every phase in @phases { phase.problem() is none }
+}
+
+fn Plan.problem(self) -> Problem? {
+  if @capacity is some(capacity) and capacity < max(@initial_keys, 1) { return :capacity_too_small }
+
+  // Any operation might turn out to be an insertion, which uses up a key.
+  if @phases.sum(phase => i128(phase.operations)) > key_limit - @initial_keys {
+    return :too_many_keys
+  }
+
+  none
+}
+
+fn Phase.problem(self) -> Problem? {
+  if @mix.total() == 0 and @operations > 0 { return :empty_mix }
+  if not @skew.is_finite() or @skew < 0.0 { return :bad_skew }
+  if @fallback.when_empty.needs_live_key or @fallback.when_full is :insert {
+    return :impossible_fallback
+  }
+
+  none
+}

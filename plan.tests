@@ -1,0 +1,37 @@
+const reading = Phase { operations: 10, mix: Mix { reads: 1 }, skew: 1.0 }
+
+test "a bad phase is refused, with its position" {
+  (phase, problem) = each(
+    (Phase { ..reading, mix: Mix {} }, Problem.empty_mix),
+    (Phase { ..reading, skew: -0.1 }, Problem.bad_skew),
+    (Phase { ..reading, skew: F64.nan() }, Problem.bad_skew),
+    (Phase { ..reading, skew: F64.infinity() }, Problem.bad_skew),
+    (Phase { ..reading, fallback: Fallback { when_empty: :delete } }, Problem.impossible_fallback),
+    (Phase { ..reading, fallback: Fallback { when_full: :insert } }, Problem.impossible_fallback),
+  )
+
+  expect Plan { phases: [reading, phase] }.check() fails InvalidPlan { problem: problem, phase: 1 }
+}
+
+test "the capacity has to hold the initial keys, and at least one" {
+  Plan { initial_keys: 5, capacity: 5, phases: [] }.check()
+  plan = each(Plan { capacity: 0, phases: [] }, Plan { initial_keys: 5, capacity: 4, phases: [] })
+  expect plan.check() fails InvalidPlan { problem: :capacity_too_small, phase: none }
+}
+
+test "a plan can't run out of keys" {
+  Plan { initial_keys: key_limit - 20, phases: [reading, reading] }.check()
+  plan = each(
+    Plan { initial_keys: key_limit - 19, phases: [reading, reading] },
+    Plan { phases: List.filled(300, Phase { ..reading, operations: 1 << 56 }) },
+  )
+
+  expect plan.check() fails InvalidPlan { problem: :too_many_keys, phase: none }
+}
+
+test "a phase with no operations needs no mix" {
+  Plan { phases: [Phase { operations: 0, mix: Mix {}, skew: 0.0 }] }.check()
+}
+
+expect "{InvalidPlan { problem: :bad_skew, phase: 2 }}"
+  == "phases[2]: skew must be finite, and 0 or more"
