@@ -21,8 +21,12 @@ pub data Phase {
   // The key of rank r is drawn in proportion to 1 / r^skew. 0 makes all keys equally popular.
   skew: F64,
 
+  victims: Victims = :any_key,
   fallback: Fallback = Fallback {},
 }
+
+// How deletions pick their keys. Deleting popular keys keeps any key from staying hot for long.
+pub type Victims = any_key | popular_keys
 
 // What to emit in place of an impossible operation.
 pub data Fallback {

@@ -6,7 +6,7 @@
 import random { Rng }
 
 pub type Zipf {
-  skew: F64,
+  pub readonly skew: F64,
 
   // A point that's no further than this below its rank can't be in the surplus.
   safe_margin: F64,

@@ -1,0 +1,165 @@
+// Turns a plan into a stream of operations.
+import ../mix { Kind, Mix }
+import ../plan { Fallback, InvalidPlan, Plan }
+import ./picker { Picker }
+import ./population { Population }
+
+pub data Operation {
+  kind: Kind,
+  key: Int,
+  phase: Size,      // A position in the plan's list.
+  replaces: Kind?,  // The impossible kind that the mix asked for, if this is its fallback.
+}
+
+// What a phase has done so far.
+pub data Tally {
+  emitted: Mix = Mix {},   // Every operation, including fallbacks.
+  replaced: Mix = Mix {},  // Impossible operations, by the kind that the mix asked for.
+}
+
+// A copy goes on to yield the same operations as the original.
+pub type Workload {
+  pub readonly plan: Plan,
+  pub readonly tallies: List<Tally>,  // One for each phase.
+  phase: Size,
+  population: Population,
+  picker: Picker,
+}
+  claim @plan.is_valid()
+  claim @tallies.size == @plan.phases.size and @phase <= @tallies.size
+  claim every index in 0..@tallies.size { @remaining(index) >= 0 }
+  claim every index in 0..@phase { @remaining(index) == 0 }
+  claim if @plan.capacity is some(capacity) { @population.size <= capacity }
+
+// The same plan and seed always give the same operations.
+pub fn Workload.new(take plan: Plan, seed: Int = 0) -> Workload fails InvalidPlan {
+  claim succeeds == plan.is_valid()
+  claim if succeeds { identical(result.plan, plan) }
+  claim if succeeds {
+    every key: Int { result.is_live(key) == (0 <= key < plan.initial_keys) }
+  }
+
+  claim if succeeds {
+    every tally in result.tallies { tally == Tally {} }
+  }
+
+  plan.check()
+  Workload {
+    tallies: List.filled(plan.phases.size, Tally {}),
+    phase: 0,
+    population: Population(plan.initial_keys),
+    picker: Picker(seed),
+    plan,
+  }
+}
+
+// Whether a store would hold this key after the operations so far.
+pub fn Workload.is_live(self, key: Int) -> Bool { @population.has(key) }
+
+pub fn Workload.live_count(self) -> Size { @population.size }
+
+// The number of operations that a phase has yet to emit.
+pub fn Workload.remaining(self, phase: Int) -> Int {
+  require 0 <= phase < @plan.phases.size
+
+  @plan.phases[phase].operations - @tallies[phase].emitted.total()
+}
+
+pub Workload is Iterator {
+  // Returns the next operation, or none once every phase is done.
+  fn next(edit self) -> Operation? {
+    spec before = old self
+
+    claim identical(@plan, before.plan)
+    claim (result is none) == every index in 0..@tallies.size { before.remaining(index) == 0 }
+    claim if result is some(operation) {
+      before.is_due(operation.phase)
+        and before.follows_mix(operation)
+        and before.is_live(operation.key) == operation.kind.needs_live_key
+        and @has_applied(operation, before)
+        and @has_counted(operation, before)
+    } else {
+      @tallies == before.tallies and identical(@population, before.population)
+    }
+
+    while @phase < @tallies.size and @remaining(@phase) == 0 { @phase += 1 }
+    phase = try @plan.phases.get(@phase)
+
+    wanted = @picker.kind(phase.mix)
+    replacement = @replacement(wanted, phase.fallback)
+    kind = replacement else wanted
+    key = @picker.key(kind, phase, @population)
+    match kind {
+      :insert => @population.insert()
+      :delete => @population.delete(key)
+      :read | :update | :read_miss | :delete_miss => {}
+    }
+
+    operation = Operation { kind, key, phase: @phase, replaces: replacement.map(_ => wanted) }
+    @tallies[@phase].count(operation)
+    operation
+  }
+}
+
+// Returns none if the wanted kind is possible.
+fn Workload.replacement(self, wanted: Kind, fallback: Fallback) -> Kind? {
+  if wanted.needs_live_key and @population.size == 0 { return fallback.when_empty }
+  if wanted is :insert and @plan.capacity == @population.size { return fallback.when_full }
+  none
+}
+
+fn Tally.count(edit self, operation: Operation) {
+  claim @is_one_more(operation, old self)
+
+  @emitted.increment(operation.kind)
+  if operation.replaces is some(wanted) { @replaced.increment(wanted) }
+}
+
+// The claims above are written in terms of these definitions.
+
+// Whether this is the first phase that has operations left.
+spec fn Workload.is_due(self, phase: Int) -> Bool {
+  0 <= phase < @tallies.size
+    and @remaining(phase) > 0
+    and every earlier in 0..phase { @remaining(earlier) == 0 }
+}
+
+// The kind is one that the mix asks for, or else the declared fallback for an impossible one.
+spec fn Workload.follows_mix(self, operation: Operation) -> Bool {
+  phase = @plan.phases.get(operation.phase) else return false
+  wanted = operation.replaces else return phase.mix.get(operation.kind) > 0
+  phase.mix.get(wanted) > 0 and match wanted {
+    :read | :update | :delete => @live_count() == 0 and operation.kind == phase.fallback.when_empty
+    :insert => @plan.capacity == @live_count() and operation.kind == phase.fallback.when_full
+    :read_miss | :delete_miss => false
+  }
+}
+
+spec fn Workload.has_applied(self, operation: Operation, before: Workload) -> Bool {
+  @live_count()
+      == before.live_count() + Int(operation.kind is :insert) - Int(operation.kind is :delete)
+    and every key: Int {
+      @is_live(key) == match operation.kind {
+        :insert => before.is_live(key) or key == operation.key
+        :delete => before.is_live(key) and key != operation.key
+        else => before.is_live(key)
+      }
+    }
+}
+
+spec fn Workload.has_counted(self, operation: Operation, before: Workload) -> Bool {
+  @tallies.size == before.tallies.size and every index, tally in @tallies {
+    if index == operation.phase {
+      tally.is_one_more(operation, before.tallies[index])
+    } else {
+      tally == before.tallies[index]
+    }
+  }
+}
+
+spec fn Tally.is_one_more(self, operation: Operation, before: Tally) -> Bool {
+  @emitted.total() == before.emitted.total() + 1 and every kind: Kind {
+    @emitted.get(kind) == before.emitted.get(kind) + Int(operation.kind == kind)
+      and @replaced.get(kind) == before.replaced.get(kind) + Int(operation.replaces == kind)
+  }
+}

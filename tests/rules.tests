@@ -1,0 +1,109 @@
+// Checks the exact rules from a user's side.
+import workloads { Fallback, InvalidPlan, Kind, Mix, Phase, Plan, Victims, Workload }
+
+// Small numbers make a store that's often empty or full.
+type Few = Int where 0 <= it <= 4
+
+type SmallPhase {
+  operations: u8,
+  weights: [Few; 6],
+  skew: Few,
+  victims: Victims,
+  when_empty: Few,
+  when_full: Few,
+}
+
+fn SmallPhase.phase(self) -> Phase {
+  [reads, updates, inserts, deletes, read_misses, delete_misses] = @weights
+  mix = Mix { reads, updates, inserts, deletes, read_misses, delete_misses }
+  Phase {
+    operations: if mix.total() == 0 { 0 } else { @operations },
+    mix,
+    skew: F64(@skew) / 2.0,
+    victims: @victims,
+    fallback: Fallback {
+      when_empty: [Kind.insert, :read_miss, :delete_miss][@when_empty % 3],
+      when_full: [Kind.read, :update, :delete, :read_miss, :delete_miss][@when_full],
+    },
+  }
+}
+
+test "a plain store accepts every operation, and the tallies match the stream" (
+  initial_keys: Few,
+  room: Few?,
+  phases: List<SmallPhase>,
+  seed: Int,
+) {
+  capacity = room.map(extra => Size(max(initial_keys + extra, 1)))
+  plan = Plan { initial_keys, capacity, phases: phases.map(small => small.phase()) }
+  var workload = Workload(plan, seed), store = Set.of(List.filled_by(initial_keys, key => key))
+  for index, phase in plan.phases {
+    var emitted = List<Kind>(), replaced = List<Kind>()
+    for _ in 0..phase.operations {
+      operation = workload.next() else panic("the stream ended early")
+      expect operation.phase == index
+
+      wanted = operation.replaces else operation.kind
+      expect phase.mix.get(wanted) > 0
+      if wanted is :read | :update | :delete and store.is_empty() {
+        expect operation.kind == phase.fallback.when_empty
+        replaced.push(wanted)
+      } else if wanted is :insert and capacity == store.size {
+        expect operation.kind == phase.fallback.when_full
+        replaced.push(wanted)
+      } else {
+        expect operation.replaces is none
+      }
+
+      match operation.kind {
+        :read | :update => expect store.has(operation.key)
+        :insert => expect store.add(operation.key)
+        :delete => expect store.swap_remove(operation.key)
+        :read_miss | :delete_miss => expect not store.has(operation.key)
+      }
+
+      emitted.push(operation.kind)
+      expect workload.live_count() == store.size
+      expect workload.is_live(operation.key) == store.has(operation.key)
+    }
+
+    for kind in Kind.all {
+      expect workload.tallies[index].emitted.get(kind) == emitted.count(other => other == kind)
+      expect workload.tallies[index].replaced.get(kind) == replaced.count(other => other == kind)
+    }
+  }
+
+  expect workload.next() is none and workload.next() is none
+}
+
+test "deletions that outlast the keys become the declared misses" {
+  fallback = Fallback { when_empty: :delete_miss }
+  draining = Phase { operations: 10, mix: Mix { deletes: 1 }, skew: 1.0, fallback }
+  var workload = Workload(Plan { initial_keys: 3, phases: [draining] })
+  while workload.next() is not none {}
+  expect workload.tallies[0].emitted == Mix { deletes: 3, delete_misses: 7 }
+  expect workload.tallies[0].replaced == Mix { deletes: 7 }
+}
+
+test "misses name both deleted keys and keys that never existed" {
+  halving = Phase { operations: 500, mix: Mix { deletes: 1 }, skew: 0.0 }
+  missing = Phase { operations: 1000, mix: Mix { read_misses: 1 }, skew: 0.0 }
+  stream = Workload(Plan { initial_keys: 1000, phases: [halving, missing] }).list()
+  expect 450 < stream[500..].count(operation => operation.key < 1000) < 550
+}
+
+test "the seed decides the stream, and a copy carries on from the same place" {
+  phase = Phase { operations: 100, mix: Mix { reads: 2, inserts: 1, deletes: 1 }, skew: 0.9 }
+  plan = Plan { initial_keys: 50, phases: [phase] }
+  stream = Workload(plan, 1).list()
+  expect Workload(plan, 1).list() == stream and Workload(plan, 2).list() != stream
+
+  var workload = Workload(plan, 1)
+  for _ in 0..40 { _ = workload.next() }
+  expect (copy workload).list() == stream[40..] and (take workload).list() == stream[40..]
+}
+
+test "a bad plan is refused before any operation" {
+  plan = Plan { phases: [Phase { operations: 1, mix: Mix {}, skew: 1.0 }] }
+  expect Workload(plan) fails InvalidPlan { problem: :empty_mix, phase: 0 }
+}
