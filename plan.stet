@@ -11,6 +11,9 @@ pub data Plan {
   // The most keys that may be live at once. With that many, an insertion is impossible.
   capacity: Size? = none,
 
+  // The popular keys form this many runs of neighbors, evenly spaced among the initial keys.
+  hot_spots: Size = 1,
+
   phases: List<Phase>,
 }
 
@@ -21,9 +24,14 @@ pub data Phase {
   // The key of rank r is drawn in proportion to 1 / r^skew. 0 makes all keys equally popular.
   skew: F64,
 
+  drift: Drift? = none,
   victims: Victims = :any_key,
   fallback: Fallback = Fallback {},
 }
+
+// After every `period` operations of a phase, the hot spots move on: the `step` hottest keys become
+// the coldest, and all the others rise by that many ranks. Later phases start from there.
+pub data Drift { period: Size, step: Size }
 
 // How deletions pick their keys. Deleting popular keys keeps any key from staying hot for long.
 pub type Victims = any_key | popular_keys
@@ -43,8 +51,10 @@ pub data InvalidPlan { problem: Problem, phase: Int? = none }
 pub table Problem     | message: Str {
   capacity_too_small  | "capacity must be at least 1, and at least initial_keys"
   too_many_keys       | "initial_keys and all the operations must add up to at most 2^53"
+  bad_hot_spots       | "hot_spots must be 1, or from 1 to initial_keys"
   empty_mix           | "the mix must give some kind of operation a weight"
   bad_skew            | "skew must be finite, and 0 or more"
+  bad_drift           | "a drift's period must be at least 1"
   impossible_fallback | "when_empty can't need a live key, and when_full can't be an insertion"
 }
 
@@ -69,6 +79,7 @@ internal spec fn Plan.is_valid(self) -> Bool {
 
 fn Plan.problem(self) -> Problem? {
   if @capacity is some(capacity) and capacity < max(@initial_keys, 1) { return :capacity_too_small }
+  if not (1 <= @hot_spots <= max(@initial_keys, 1)) { return :bad_hot_spots }
 
   // Any operation might turn out to be an insertion, which uses up a key.
   if @phases.sum(phase => i128(phase.operations)) > key_limit - @initial_keys {
@@ -81,6 +92,7 @@ fn Plan.problem(self) -> Problem? {
 fn Phase.problem(self) -> Problem? {
   if @mix.total() == 0 and @operations > 0 { return :empty_mix }
   if not @skew.is_finite() or @skew < 0.0 { return :bad_skew }
+  if @drift?.period == 0 { return :bad_drift }
   if @fallback.when_empty.needs_live_key or @fallback.when_full is :insert {
     return :impossible_fallback
   }

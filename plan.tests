@@ -6,6 +6,7 @@ test "a bad phase is refused, with its position" {
     (Phase { ..reading, skew: -0.1 }, Problem.bad_skew),
     (Phase { ..reading, skew: F64.nan() }, Problem.bad_skew),
     (Phase { ..reading, skew: F64.infinity() }, Problem.bad_skew),
+    (Phase { ..reading, drift: Drift { period: 0, step: 1 } }, Problem.bad_drift),
     (Phase { ..reading, fallback: Fallback { when_empty: :delete } }, Problem.impossible_fallback),
     (Phase { ..reading, fallback: Fallback { when_full: :insert } }, Problem.impossible_fallback),
   )
@@ -17,6 +18,12 @@ test "the capacity has to hold the initial keys, and at least one" {
   Plan { initial_keys: 5, capacity: 5, phases: [] }.check()
   plan = each(Plan { capacity: 0, phases: [] }, Plan { initial_keys: 5, capacity: 4, phases: [] })
   expect plan.check() fails InvalidPlan { problem: :capacity_too_small, phase: none }
+}
+
+test "each hot spot needs a key" {
+  Plan { initial_keys: 5, hot_spots: 5, phases: [] }.check()
+  plan = Plan { initial_keys: 5, hot_spots: each(0, 6), phases: [] }
+  expect plan.check() fails InvalidPlan { problem: :bad_hot_spots, phase: none }
 }
 
 test "a plan can't run out of keys" {

@@ -6,6 +6,8 @@ import ./generate/workload
 import ./mix
 import ./plan
 
+pub type Drift = plan.Drift
+
 // Describing a workload.
 pub type Plan = plan.Plan
 pub type Phase = plan.Phase

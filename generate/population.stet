@@ -1,37 +1,45 @@
 // Tracks which keys are live, and keeps them in slots 0 to size - 1 so that a rank can pick one.
 //
-// Key k starts in slot k, and only keys that are in another slot are stored. So memory grows with
-// the changes, and never beyond the number of live keys.
+// A Layout works out the slot that each key starts in, and only keys that have moved are stored. So
+// memory grows with the changes, and never beyond the number of live keys.
+import ./layout { Layout }
 
 pub type Population {
   pub readonly size: Size,
   pub readonly next_key: Size,  // No key from here up has ever been live.
-  moved_keys: Map<Int, Int>,    // By slot.
-  moved_slots: Map<Int, Int>,   // By key.
+  layout: Layout,
+  moved_keys: Map<Int, Int>,   // By slot.
+  moved_slots: Map<Int, Int>,  // By key.
 }
-  claim @size <= @next_key
+  claim @size <= @next_key and @layout.size() <= @next_key
   claim every slot, key in @moved_keys { 0 <= slot < @size and @moved_slots.get(key) == slot }
   claim every key, slot in @moved_slots { 0 <= key < @next_key and @moved_keys.get(slot) == key }
 
   // A key that has moved isn't also in the slot where it started.
-  claim every key, _ in @moved_slots { key >= @size or @moved_keys.has(key) }
+  claim every key, _ in @moved_slots {
+    @layout.slot_of(key) >= @size or @moved_keys.has(@layout.slot_of(key))
+  }
 
-pub fn Population.new(size: Size) -> Population {
+pub fn Population.new(size: Size, hot_spots: Size = 1) -> Population {
+  require hot_spots >= 1
   claim result.size == size and result.next_key == size
   claim every key: Int { result.has(key) == (0 <= key < size) }
 
-  Population { size, next_key: size, moved_keys: Map(), moved_slots: Map() }
+  layout = Layout(size, hot_spots)
+  Population { size, next_key: size, layout, moved_keys: Map(), moved_slots: Map() }
 }
 
 pub fn Population.has(self, key: Int) -> Bool {
-  @moved_slots.has(key) or (0 <= key < @size and not @moved_keys.has(key))
+  slot = @layout.slot_of(key)
+  (0 <= slot < @size and not @moved_keys.has(slot)) or @moved_slots.has(key)
 }
 
 pub fn Population.key_at(self, slot: Int) -> Int {
   require 0 <= slot < @size
   claim @has(result) and 0 <= result < @next_key
 
-  @moved_keys.get(slot) else slot
+  proof @layout.is_one_to_one()
+  @moved_keys.get(slot) else @layout.key_in(slot)
 }
 
 // Makes next_key live, in a new last slot.
@@ -55,9 +63,10 @@ pub fn Population.delete(edit self, deleted: Int) {
   claim @size == old @size - 1 and @next_key == old @next_key
   claim every key: Int { @has(key) == (key != deleted and (old self).has(key)) }
 
-  gap = @moved_slots.swap_remove(deleted) else deleted
+  proof @layout.is_one_to_one()
+  gap = @moved_slots.swap_remove(deleted) else @layout.slot_of(deleted)
   @size -= 1
-  last_key = @moved_keys.swap_remove(@size) else @size
+  last_key = @moved_keys.swap_remove(@size) else @layout.key_in(@size)
   if gap != @size {
     @moved_keys[gap] = last_key
     @moved_slots[last_key] = gap

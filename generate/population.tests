@@ -1,8 +1,10 @@
 type Step = insert | delete(u8)
 
-test "it behaves like a list of every key" (initial: u8, steps: List<Step>) {
+test "it behaves like a list of every key" (initial: u8, spots: u8, steps: List<Step>) {
   size = Int(initial) % 8
-  var population = Population(size), model = List.filled_by(size, key => key), next_key = size
+  var population = Population(size, 1 + Int(spots) % 3), next_key = size
+  var model = List.filled_by(size, slot => population.key_at(slot))
+  expect model.sorted() == List.filled_by(size, key => key)
   for step in steps {
     match step {
       :insert => {

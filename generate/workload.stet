@@ -47,7 +47,7 @@ pub fn Workload.new(take plan: Plan, seed: Int = 0) -> Workload fails InvalidPla
   Workload {
     tallies: List.filled(plan.phases.size, Tally {}),
     phase: 0,
-    population: Population(plan.initial_keys),
+    population: Population(plan.initial_keys, plan.hot_spots),
     picker: Picker(seed),
     plan,
   }
@@ -97,6 +97,7 @@ pub Workload is Iterator {
 
     operation = Operation { kind, key, phase: @phase, replaces: replacement.map(_ => wanted) }
     @tallies[@phase].count(operation)
+    @picker.move_hot_spots(phase.drift, @tallies[@phase].emitted.total(), @population.size)
     operation
   }
 }

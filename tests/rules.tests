@@ -1,5 +1,5 @@
 // Checks the exact rules from a user's side.
-import workloads { Fallback, InvalidPlan, Kind, Mix, Phase, Plan, Victims, Workload }
+import workloads { Drift, Fallback, InvalidPlan, Kind, Mix, Phase, Plan, Victims, Workload }
 
 // Small numbers make a store that's often empty or full.
 type Few = Int where 0 <= it <= 4
@@ -8,6 +8,7 @@ type SmallPhase {
   operations: u8,
   weights: [Few; 6],
   skew: Few,
+  drift: (Few, u8)?,
   victims: Victims,
   when_empty: Few,
   when_full: Few,
@@ -20,6 +21,7 @@ fn SmallPhase.phase(self) -> Phase {
     operations: if mix.total() == 0 { 0 } else { @operations },
     mix,
     skew: F64(@skew) / 2.0,
+    drift: @drift.map(((wait, step)) => Drift { period: wait + 1, step }),
     victims: @victims,
     fallback: Fallback {
       when_empty: [Kind.insert, :read_miss, :delete_miss][@when_empty % 3],
@@ -31,11 +33,13 @@ fn SmallPhase.phase(self) -> Phase {
 test "a plain store accepts every operation, and the tallies match the stream" (
   initial_keys: Few,
   room: Few?,
+  spots: Few,
   phases: List<SmallPhase>,
   seed: Int,
 ) {
   capacity = room.map(extra => Size(max(initial_keys + extra, 1)))
-  plan = Plan { initial_keys, capacity, phases: phases.map(small => small.phase()) }
+  hot_spots = 1 + spots % max(initial_keys, 1)
+  plan = Plan { initial_keys, capacity, hot_spots, phases: phases.map(small => small.phase()) }
   var workload = Workload(plan, seed), store = Set.of(List.filled_by(initial_keys, key => key))
   for index, phase in plan.phases {
     var emitted = List<Kind>(), replaced = List<Kind>()

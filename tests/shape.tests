@@ -1,0 +1,63 @@
+// Checks that streams have the statistics that their plans ask for.
+import workloads { Drift, Kind, Mix, Operation, Phase, Plan, Workload }
+
+const reading = Phase { operations: 20_000, mix: Mix { reads: 1 }, skew: 1.0 }
+
+// This skew is so steep that only the hottest key is ever drawn.
+const hottest_only = Phase { ..reading, operations: 6, skew: 100.0 }
+
+fn keys_of(plan: Plan) -> List<Int> { Workload(plan).map(operation => operation.key) }
+
+// The keys that are named most often, in the order of their numbers.
+fn hottest(keys: [Int], count: Size) -> List<Int> {
+  var touches = Map<Int, Int>()
+  for key in keys { touches.increment(key) }
+  touches.keys().sorted_by(key => -touches[key]).first_items(count).sorted()
+}
+
+test "each kind gets its share of the mix" {
+  mix = Mix { reads: 8, updates: 5, inserts: 3, deletes: 2, read_misses: 1, delete_misses: 1 }
+  stream = Workload(Plan { initial_keys: 1000, phases: [Phase { ..reading, mix }] }).list()
+  for index, expected in [8000, 5000, 3000, 2000, 1000, 1000] {
+    count = stream.count(operation => operation.kind == Kind.all[index])
+    expect (count - expected).abs() < 4 * expected.isqrt()
+  }
+}
+
+test "each phase has its own skew" {
+  keys = keys_of(Plan { initial_keys: 3, phases: [reading, Phase { ..reading, skew: 2.0 }] })
+  for key in 0..3 {
+    share = F64(keys[..20_000].count(other => other == key)) / 20_000.0
+    expect share.is_near([6.0, 3.0, 2.0][key] / 11.0, 0.012)
+    steeper_share = F64(keys[20_000..].count(other => other == key)) / 20_000.0
+    expect steeper_share.is_near([36.0, 9.0, 4.0][key] / 49.0, 0.012)
+  }
+}
+
+test "hot spots are evenly spaced, and drift together" {
+  drifting = Phase { ..reading, drift: Drift { period: 10_000, step: 30 } }
+  keys = keys_of(Plan { initial_keys: 3000, hot_spots: 3, phases: [drifting] })
+  expect hottest(keys[..10_000], 5) == [0, 1, 1000, 1001, 2000]
+  expect hottest(keys[10_000..], 5) == [10, 11, 1010, 1011, 2010]
+}
+
+test "drift is on time, wraps around, and lasts into the next phase" {
+  drifting = Phase { ..hottest_only, drift: Drift { period: 2, step: 4 } }
+  keys = keys_of(Plan { initial_keys: 10, phases: [drifting, hottest_only] })
+  expect keys == [0, 0, 4, 4, 8, 8, 2, 2, 2, 2, 2, 2]
+}
+
+test "hot keys stay hot while other keys come and go" {
+  churning = Phase { ..reading, mix: Mix { reads: 8, inserts: 1, deletes: 2 } }
+  keys = keys_of(Plan { initial_keys: 1_000_000, phases: [churning] })
+  expect hottest(keys[10_000..], 3) == [0, 1, 2]
+}
+
+test "deletions aim at popular keys only if they're asked to" {
+  deleting = Phase { ..hottest_only, operations: 3, mix: Mix { deletes: 1 } }
+  expect not keys_of(Plan { initial_keys: 1000, phases: [deleting] }).has(0)
+
+  // The last key takes over each deleted key's rank.
+  aiming = Phase { ..deleting, victims: :popular_keys }
+  expect keys_of(Plan { initial_keys: 1000, phases: [aiming] }) == [0, 999, 998]
+}
