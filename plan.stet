@@ -24,10 +24,15 @@ pub data Phase {
   // The key of rank r is drawn in proportion to 1 / r^skew. 0 makes all keys equally popular.
   skew: F64,
 
+  repeat: Repeat? = none,
   drift: Drift? = none,
   victims: Victims = :any_key,
   fallback: Fallback = Fallback {},
 }
+
+// With this chance, a read or an update ignores popularity, and names a key that was last touched
+// from `nearest` to `farthest` operations ago. The operation just before is at distance 1.
+pub data Repeat { chance: F64, nearest: Size = 1, farthest: Size }
 
 // After every `period` operations of a phase, the hot spots move on: the `step` hottest keys become
 // the coldest, and all the others rise by that many ranks. Later phases start from there.
@@ -54,6 +59,8 @@ pub table Problem     | message: Str {
   bad_hot_spots       | "hot_spots must be 1, or from 1 to initial_keys"
   empty_mix           | "the mix must give some kind of operation a weight"
   bad_skew            | "skew must be finite, and 0 or more"
+  bad_repeat_chance   | "a repeat's chance must be from 0 to 1"
+  bad_repeat_distance | "a repeat's nearest must be from 1 to its farthest"
   bad_drift           | "a drift's period must be at least 1"
   impossible_fallback | "when_empty can't need a live key, and when_full can't be an insertion"
 }
@@ -92,6 +99,11 @@ fn Plan.problem(self) -> Problem? {
 fn Phase.problem(self) -> Problem? {
   if @mix.total() == 0 and @operations > 0 { return :empty_mix }
   if not @skew.is_finite() or @skew < 0.0 { return :bad_skew }
+  if @repeat is some(repeat) {
+    if not (0.0 <= repeat.chance <= 1.0) { return :bad_repeat_chance }
+    if not (1 <= repeat.nearest <= repeat.farthest) { return :bad_repeat_distance }
+  }
+
   if @drift?.period == 0 { return :bad_drift }
   if @fallback.when_empty.needs_live_key or @fallback.when_full is :insert {
     return :impossible_fallback

@@ -14,6 +14,19 @@ test "a bad phase is refused, with its position" {
   expect Plan { phases: [reading, phase] }.check() fails InvalidPlan { problem: problem, phase: 1 }
 }
 
+test "a bad repeat is refused" {
+  (repeat, problem) = each(
+    (Repeat { chance: -0.1, farthest: 5 }, Problem.bad_repeat_chance),
+    (Repeat { chance: 1.1, farthest: 5 }, Problem.bad_repeat_chance),
+    (Repeat { chance: F64.nan(), farthest: 5 }, Problem.bad_repeat_chance),
+    (Repeat { chance: 0.5, nearest: 0, farthest: 5 }, Problem.bad_repeat_distance),
+    (Repeat { chance: 0.5, nearest: 6, farthest: 5 }, Problem.bad_repeat_distance),
+  )
+
+  plan = Plan { phases: [Phase { ..reading, repeat }] }
+  expect plan.check() fails InvalidPlan { problem: problem, phase: 0 }
+}
+
 test "the capacity has to hold the initial keys, and at least one" {
   Plan { initial_keys: 5, capacity: 5, phases: [] }.check()
   plan = each(Plan { capacity: 0, phases: [] }, Plan { initial_keys: 5, capacity: 4, phases: [] })

@@ -2,16 +2,17 @@
 
 pub module
 
+import ./generate/picker
 import ./generate/workload
 import ./mix
 import ./plan
-
-pub type Drift = plan.Drift
 
 // Describing a workload.
 pub type Plan = plan.Plan
 pub type Phase = plan.Phase
 pub type Mix = mix.Mix
+pub type Repeat = plan.Repeat
+pub type Drift = plan.Drift
 pub type Victims = plan.Victims
 pub type Fallback = plan.Fallback
 pub type InvalidPlan = plan.InvalidPlan
@@ -21,4 +22,5 @@ pub type Problem = plan.Problem
 pub type Workload = workload.Workload
 pub type Operation = workload.Operation
 pub type Kind = mix.Kind
+pub type Repeated = picker.Repeated
 pub type Tally = workload.Tally

@@ -2,18 +2,30 @@
 import random { Rng }
 import ../mix { Kind, Mix }
 import ../plan { Drift, Phase }
+import ./history { History }
 import ./population { Population }
 import ./zipf { Zipf }
+
+// Searching every distance would cost each operation a pass over the history when few keys fit.
+const repeat_attempts = 32
+
+// Whether an operation's key was chosen as a repeat. With not_found, a repeat was wanted but no
+// live key was found at its distances, so the key was drawn by popularity.
+pub type Repeated = no | at_distance(Size) | not_found
 
 pub type Picker {
   rng: Rng,
   zipf: Zipf,
+  history: History,
 
   // Ranks count up from this slot, and wrap around after the last one.
   hottest_slot: Size = 0,
 }
 
-pub fn Picker.new(seed: Int) -> Picker { Picker { rng: random.new(seed), zipf: Zipf(0.0) } }
+pub fn Picker.new(phases: [Phase], seed: Int) -> Picker {
+  farthest = phases.filter_map(phase => phase.repeat?.farthest).max() else 0
+  Picker { rng: random.new(seed), zipf: Zipf(0.0), history: History(farthest) }
+}
 
 pub fn Picker.kind(edit self, mix: Mix) -> Kind {
   require mix.total() > 0
@@ -22,20 +34,23 @@ pub fn Picker.kind(edit self, mix: Mix) -> Kind {
   mix.kind_of_ticket(@rng.below(mix.total()))
 }
 
-pub fn Picker.key(edit self, kind: Kind, phase: Phase, population: Population) -> Int {
+pub fn Picker.key(edit self, kind: Kind, phase: Phase, population: Population) -> (Int, Repeated) {
   require population.size > 0 or not kind.needs_live_key
-  claim population.has(result) == kind.needs_live_key
-  claim if kind is :insert { result == population.next_key }
+
+  claim population.has(result.0) == kind.needs_live_key
+  claim if kind is :insert { result.0 == population.next_key }
 
   match kind {
-    :read | :update => @popular_key(phase.skew, population)
-    :insert => population.next_key
-    :delete => match phase.victims {
-      :any_key => population.key_at(@rng.below(population.size))
-      :popular_keys => @popular_key(phase.skew, population)
-    }
-    :read_miss | :delete_miss => @missing_key(population)
+    :read | :update => @repeated_or_popular_key(phase, population)
+    :insert => (population.next_key, :no)
+    :delete => (@victim(phase, population), :no)
+    :read_miss | :delete_miss => (@missing_key(population), :no)
   }
+}
+
+// Call this after each operation. A miss takes up a step of distance, but touches no key.
+pub fn Picker.remember(edit self, kind: Kind, key: Int) {
+  @history.record(if kind.is_miss { none } else { key })
 }
 
 // Call this after each operation. `emitted` counts the phase's operations, including that one.
@@ -45,6 +60,40 @@ pub fn Picker.move_hot_spots(edit self, drift: Drift?, emitted: Int, live_keys: 
 
   Drift { period, step } = drift else return
   if emitted % period == 0 and live_keys > 0 { @hottest_slot = (@hottest_slot + step) % live_keys }
+}
+
+fn Picker.repeated_or_popular_key(
+  edit self,
+  phase: Phase,
+  population: Population,
+) -> (Int, Repeated) {
+  require population.size > 0
+
+  claim population.has(result.0)
+
+  if phase.repeat is some(repeat) and @rng.chance(repeat.chance) {
+    farthest = min(repeat.farthest, @history.size())
+    if repeat.nearest <= farthest {
+      for _ in 0..repeat_attempts {
+        distance = @rng.between(repeat.nearest, farthest)
+        key = @history.key_at_distance(distance) else continue
+        if population.has(key) { return (key, :at_distance(distance)) }
+      }
+    }
+
+    return (@popular_key(phase.skew, population), :not_found)
+  }
+
+  (@popular_key(phase.skew, population), :no)
+}
+
+fn Picker.victim(edit self, phase: Phase, population: Population) -> Int {
+  require population.size > 0
+
+  match phase.victims {
+    :any_key => population.key_at(@rng.below(population.size))
+    :popular_keys => @popular_key(phase.skew, population)
+  }
 }
 
 fn Picker.popular_key(edit self, skew: F64, population: Population) -> Int {

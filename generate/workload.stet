@@ -1,7 +1,7 @@
 // Turns a plan into a stream of operations.
 import ../mix { Kind, Mix }
 import ../plan { Fallback, InvalidPlan, Plan }
-import ./picker { Picker }
+import ./picker { Picker, Repeated }
 import ./population { Population }
 
 pub data Operation {
@@ -9,12 +9,15 @@ pub data Operation {
   key: Int,
   phase: Size,      // A position in the plan's list.
   replaces: Kind?,  // The impossible kind that the mix asked for, if this is its fallback.
+  repeated: Repeated,
 }
 
 // What a phase has done so far.
 pub data Tally {
   emitted: Mix = Mix {},   // Every operation, including fallbacks.
   replaced: Mix = Mix {},  // Impossible operations, by the kind that the mix asked for.
+  repeats: Size = 0,
+  repeats_not_found: Size = 0,
 }
 
 // A copy goes on to yield the same operations as the original.
@@ -48,7 +51,7 @@ pub fn Workload.new(take plan: Plan, seed: Int = 0) -> Workload fails InvalidPla
     tallies: List.filled(plan.phases.size, Tally {}),
     phase: 0,
     population: Population(plan.initial_keys, plan.hot_spots),
-    picker: Picker(seed),
+    picker: Picker(plan.phases, seed),
     plan,
   }
 }
@@ -88,15 +91,23 @@ pub Workload is Iterator {
     wanted = @picker.kind(phase.mix)
     replacement = @replacement(wanted, phase.fallback)
     kind = replacement else wanted
-    key = @picker.key(kind, phase, @population)
+    (key, repeated) = @picker.key(kind, phase, @population)
     match kind {
       :insert => @population.insert()
       :delete => @population.delete(key)
       :read | :update | :read_miss | :delete_miss => {}
     }
 
-    operation = Operation { kind, key, phase: @phase, replaces: replacement.map(_ => wanted) }
+    operation = Operation {
+      kind,
+      key,
+      phase: @phase,
+      replaces: replacement.map(_ => wanted),
+      repeated,
+    }
+
     @tallies[@phase].count(operation)
+    @picker.remember(kind, key)
     @picker.move_hot_spots(phase.drift, @tallies[@phase].emitted.total(), @population.size)
     operation
   }
@@ -114,6 +125,11 @@ fn Tally.count(edit self, operation: Operation) {
 
   @emitted.increment(operation.kind)
   if operation.replaces is some(wanted) { @replaced.increment(wanted) }
+  match operation.repeated {
+    :no => {}
+    :at_distance(_) => @repeats += 1
+    :not_found => @repeats_not_found += 1
+  }
 }
 
 // The claims above are written in terms of these definitions.

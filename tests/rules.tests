@@ -1,5 +1,5 @@
 // Checks the exact rules from a user's side.
-import workloads { Drift, Fallback, InvalidPlan, Kind, Mix, Phase, Plan, Victims, Workload }
+import workloads { Drift, Fallback, InvalidPlan, Kind, Mix, Phase, Plan, Repeat, Victims, Workload }
 
 // Small numbers make a store that's often empty or full.
 type Few = Int where 0 <= it <= 4
@@ -8,6 +8,7 @@ type SmallPhase {
   operations: u8,
   weights: [Few; 6],
   skew: Few,
+  repeat: (Few, Few, Few)?,
   drift: (Few, u8)?,
   victims: Victims,
   when_empty: Few,
@@ -21,6 +22,11 @@ fn SmallPhase.phase(self) -> Phase {
     operations: if mix.total() == 0 { 0 } else { @operations },
     mix,
     skew: F64(@skew) / 2.0,
+    repeat: @repeat.map(((quarters, skipped, width)) => Repeat {
+      chance: F64(quarters) / 4.0,
+      nearest: skipped + 1,
+      farthest: skipped + 1 + width,
+    }),
     drift: @drift.map(((wait, step)) => Drift { period: wait + 1, step }),
     victims: @victims,
     fallback: Fallback {
@@ -41,6 +47,7 @@ test "a plain store accepts every operation, and the tallies match the stream" (
   hot_spots = 1 + spots % max(initial_keys, 1)
   plan = Plan { initial_keys, capacity, hot_spots, phases: phases.map(small => small.phase()) }
   var workload = Workload(plan, seed), store = Set.of(List.filled_by(initial_keys, key => key))
+  var touched = List<Int?>()
   for index, phase in plan.phases {
     var emitted = List<Kind>(), replaced = List<Kind>()
     for _ in 0..phase.operations {
@@ -66,6 +73,12 @@ test "a plain store accepts every operation, and the tallies match the stream" (
         :read_miss | :delete_miss => expect not store.has(operation.key)
       }
 
+      if operation.repeated is :at_distance(distance) {
+        expect phase.repeat is some(repeat) and repeat.nearest <= distance <= repeat.farthest
+        expect touched.find_last_where(key => key == operation.key) == touched.size - distance
+      }
+
+      touched.push(if operation.kind is :read_miss | :delete_miss { none } else { operation.key })
       emitted.push(operation.kind)
       expect workload.live_count() == store.size
       expect workload.is_live(operation.key) == store.has(operation.key)

@@ -1,5 +1,5 @@
 // Checks that streams have the statistics that their plans ask for.
-import workloads { Drift, Kind, Mix, Operation, Phase, Plan, Workload }
+import workloads { Drift, Kind, Mix, Operation, Phase, Plan, Repeat, Workload }
 
 const reading = Phase { operations: 20_000, mix: Mix { reads: 1 }, skew: 1.0 }
 
@@ -60,4 +60,36 @@ test "deletions aim at popular keys only if they're asked to" {
   // The last key takes over each deleted key's rank.
   aiming = Phase { ..deleting, victims: :popular_keys }
   expect keys_of(Plan { initial_keys: 1000, phases: [aiming] }) == [0, 999, 998]
+}
+
+test "repeats get their share, cover their distances, and are counted" {
+  chance = each(0.1, 0.5, 0.9)
+  repeating = Phase { ..reading, repeat: Repeat { chance, nearest: 20, farthest: 60 } }
+  var workload = Workload(Plan { initial_keys: 1_000_000, phases: [repeating] })
+  var distances = List<Int>(), not_found = 0
+  while workload.next() is some(operation) {
+    if operation.repeated is :at_distance(distance) { distances.push(distance) }
+    if operation.repeated is :not_found { not_found += 1 }
+  }
+
+  expect (F64(distances.size) / 20_000.0).is_near(chance, 0.012)
+  expect Set.of(distances) == Set.of(List.filled_by(41, i => 20 + i))
+  expect workload.tallies[0].repeats == distances.size
+  expect workload.tallies[0].repeats_not_found == not_found
+}
+
+test "a repeat can reach into the phase before" {
+  loading = Phase { ..reading, operations: 5, mix: Mix { inserts: 1 } }
+  cycling = Phase { ..hottest_only, repeat: Repeat { chance: 1.0, nearest: 3, farthest: 3 } }
+  expect keys_of(Plan { phases: [loading, cycling] }) == [0, 1, 2, 3, 4, 2, 3, 4, 2, 3, 4]
+}
+
+test "a repeat that no key fits is drawn by popularity, and counted" {
+  distant = Phase { ..hottest_only, repeat: Repeat { chance: 1.0, nearest: 2, farthest: 1 << 56 } }
+  var workload = Workload(Plan { initial_keys: 1, phases: [distant] })
+  while workload.next() is some(operation) {
+    expect operation.key == 0 and operation.repeated is :not_found
+  }
+
+  expect workload.tallies[0].repeats == 0 and workload.tallies[0].repeats_not_found == 6
 }
