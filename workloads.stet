@@ -4,6 +4,7 @@ pub module
 
 import ./generate/picker
 import ./generate/workload
+import ./measure/trace
 import ./mix
 import ./plan
 
@@ -24,3 +25,6 @@ pub type Operation = workload.Operation
 pub type Kind = mix.Kind
 pub type Repeated = picker.Repeated
 pub type Tally = workload.Tally
+
+// Measuring a real one.
+pub type Trace<K: Key + Copy + Owned> = trace.Trace<K>

@@ -1,0 +1,16 @@
+// The form in which a trace is kept: one Touch for each operation, or none for a miss.
+
+pub data Touch {
+  key: Size,        // Keys are numbered from 0, in the order that they first appear.
+  distance: Size?,  // Operations since the key's last touch, or none if it's new or was deleted.
+
+  // Reads and updates are accesses. Only they say anything about a key's popularity.
+  is_access: Bool,
+}
+
+pub fn repeats_within(touches: [Touch?], farthest: Int) -> Int {
+  touches.count(
+    entry => entry is some(Touch { is_access: true, distance: some(distance), .. })
+      and distance <= farthest
+  )
+}
