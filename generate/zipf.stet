@@ -49,10 +49,10 @@ pub fn Zipf.draw(edit self, edit rng: Rng, ranks: Int) -> Int {
   }
 }
 
-fn weight(rank: Int, skew: F64) -> F64 { F64(rank).pow(-skew) }
+pub fn weight(rank: Int, skew: F64) -> F64 { F64(rank).pow(-skew) }
 
 // The area under the curve from 1 to a point. expm1 keeps it accurate when the skew is near 1.
-fn area_to(point: F64, skew: F64) -> F64 {
+pub fn area_to(point: F64, skew: F64) -> F64 {
   power = 1.0 - skew
   if power == 0.0 { point.ln() } else { (power * point.ln()).expm1() / power }
 }

@@ -1,5 +1,7 @@
 // Records a real trace, and measures it.
 import ../mix { Kind, Mix }
+import ../plan { Phase, Plan }
+import ./popularity
 import ./touch { Touch }
 
 // K is the trace's own type of key, such as Text or Int.
@@ -9,7 +11,8 @@ pub type Trace<K: Key + Copy + Owned> {
   touches: List<Touch?>,
 }
 
-type KeyState { last_touched: Size? = none }
+// A key is initial unless the trace first saw it being inserted.
+type KeyState { is_initial: Bool, last_touched: Size? = none }
 
 pub fn Trace.new() -> Trace<K> { Trace { counts: Mix {}, keys: Map(), touches: [] } }
 
@@ -27,7 +30,7 @@ pub fn Trace.record(edit self, kind: Kind, key: K) {
   }
 
   now = @touches.size
-  number = @keys.position_or_insert(key, KeyState {})
+  number = @keys.position_or_insert(key, KeyState { is_initial: kind is not :insert })
   edit state = @keys.value_at(number)
   distance = state.last_touched.map(then => Size(now - then))
   state.last_touched = if kind is :delete { none } else { now }
@@ -40,4 +43,28 @@ pub fn Trace.distinct_keys(self) -> Size { @keys.size }
 // The number of reads and updates whose key was last touched at most this many operations before.
 pub fn Trace.repeats_within(self, distance: Size) -> Int {
   touch.repeats_within(@touches, distance)
+}
+
+// Returns a plan of one phase that resembles the trace. Its length and mix are the trace's own, and
+// the rest are estimates. Pass initial_keys if you know it, since a trace only hints at the keys
+// that it never touched.
+pub fn Trace.suggest(self, initial_keys: Size? = none) -> Plan {
+  claim result.phases.size == 1 and result.phases[0].mix == @counts
+
+  keys = initial_keys else @estimate_initial_keys()
+  keys_midway = keys + (@counts.inserts - @counts.deletes) / 2
+  collision = popularity.collision_chance(@touches, @keys.size)
+  skew = if collision is some(chance) { popularity.skew_for(chance, keys_midway) } else { 0.0 }
+  Plan { initial_keys: keys, phases: [Phase { operations: @touches.size, mix: @counts, skew }] }
+}
+
+fn Trace.estimate_initial_keys(self) -> Size {
+  var initial_draws = List<F64>()
+  for number, count in popularity.draws_by_key(@touches, @keys.size) {
+    if @keys.value_at(number).is_initial { initial_draws.push(count) }
+  }
+
+  // Deletions can reveal more undrawn keys than the estimate allows for.
+  drawn = initial_draws.count(count => count > 0.0)
+  max(drawn + popularity.undrawn_keys(initial_draws), initial_draws.size)
 }

@@ -1,4 +1,15 @@
-import workloads { Mix, Trace }
+import workloads { Kind, Mix, Phase, Plan, Trace, Workload }
+
+const reading = Phase { operations: 40_000, mix: Mix { reads: 1 }, skew: 1.0 }
+
+fn trace_of(initial_keys: Size, phase: Phase) -> Trace<Int> {
+  var log = Trace<Int>()
+  for operation in Workload(Plan { initial_keys, phases: [phase] }) {
+    log.record(operation.kind, operation.key)
+  }
+
+  log
+}
 
 test "a trace counts its operations, keys and repeats" {
   var log = Trace<Text>()
@@ -13,4 +24,34 @@ test "a trace counts its operations, keys and repeats" {
   expect log.counts == Mix { reads: 3, updates: 1, inserts: 1, deletes: 1, read_misses: 1 }
   expect log.distinct_keys() == 2
   expect [0, 1, 2, 3, 9].map(distance => log.repeats_within(distance)) == [0, 1, 1, 2, 2]
+}
+
+test "the skew is recovered when the number of keys is known" {
+  skew = each(0.5, 0.8, 1.0, 1.5)
+  keys = each(1000, 1_000_000)
+  plan = trace_of(keys, Phase { ..reading, skew }).suggest(keys)
+  expect plan.initial_keys == keys and plan.phases[0].skew.is_near(skew, 0.025)
+}
+
+test "keys that the trace never touched are estimated" {
+  log = trace_of(100_000, Phase { ..reading, skew: 0.0 })
+  plan = log.suggest()
+  expect log.distinct_keys() < 40_000 and 95_000 < plan.initial_keys < 105_000
+  expect plan.phases[0].skew < 0.15
+}
+
+test "inserted keys aren't initial ones, and keys that are only deleted are" {
+  mix = Mix { reads: 1, inserts: 1 }
+  expect trace_of(0, Phase { ..reading, operations: 500, mix }).suggest().initial_keys == 0
+  deleting = Phase { ..reading, operations: 500, mix: Mix { deletes: 1 } }
+  expect trace_of(500, deleting).suggest().initial_keys == 500
+}
+
+test "any trace suggests a plan that runs, with its own length" (
+  events: List<(Kind, u8)>,
+  initial_keys: u8?,
+) {
+  var log = Trace<u8>()
+  for (kind, key) in events { log.record(kind, key % 8) }
+  expect Workload(log.suggest(initial_keys.map(keys => Size(keys)))).count() == events.size
 }
