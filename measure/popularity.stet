@@ -17,11 +17,25 @@ pub fn draws_by_key(touches: [Touch?], keys: Size) -> List<F64> {
 
 // The chance that two draws name the same key, or none if there aren't two. Unlike the slope of the
 // sorted counts, it isn't biased by a trace that's too short to see most keys.
-pub fn collision_chance(touches: [Touch?], keys: Size) -> F64? {
-  draws = draws_by_key(touches, keys)
-  total = draws.sum()
-  if total < 2.0 { return none }
-  draws.sum(count => count * (count - 1.0)) / (total * (total - 1.0))
+fn collision_chance(touches: [Touch?]) -> F64? {
+  var draws = Map<Size, F64>(), total = 0.0, collisions = 0.0, pairs = 0.0
+  for entry in touches {
+    some(Touch { is_access: true, key, .. }) = entry else continue
+    edit earlier = draws.get_or_insert(key, 0.0)
+    collisions += earlier
+    pairs += total
+    earlier += 1.0
+    total += 1.0
+  }
+
+  if pairs > 0.0 { collisions / pairs } else { none }
+}
+
+// Drift makes a whole trace look flatter than any part of it, so this takes the median over
+// stretches that are too short for much drift.
+pub fn typical_collision_chance(touches: [Touch?], stretch: Size) -> F64? {
+  chances = touches.chunks(stretch).filter_map(collision_chance).sorted_by(chance => chance)
+  chances.get(chances.size / 2)
 }
 
 // The number of keys that were never drawn, judging by those that were drawn only once or twice.

@@ -1,6 +1,7 @@
 // Records a real trace, and measures it.
 import ../mix { Kind, Mix }
-import ../plan { Phase, Plan }
+import ../plan { Drift, Phase, Plan }
+import ./drift
 import ./popularity
 import ./touch { Touch }
 
@@ -52,10 +53,21 @@ pub fn Trace.suggest(self, initial_keys: Size? = none) -> Plan {
   claim result.phases.size == 1 and result.phases[0].mix == @counts
 
   keys = initial_keys else @estimate_initial_keys()
-  keys_midway = keys + (@counts.inserts - @counts.deletes) / 2
-  collision = popularity.collision_chance(@touches, @keys.size)
+  keys_midway = max(keys + (@counts.inserts - @counts.deletes) / 2, 1)
+  period = drift.period(@touches, @keys.size)
+  steady_stretch = if period is some(length) { length / 4 } else { max(@touches.size, 1) }
+  collision = popularity.typical_collision_chance(@touches, steady_stretch)
   skew = if collision is some(chance) { popularity.skew_for(chance, keys_midway) } else { 0.0 }
-  Plan { initial_keys: keys, phases: [Phase { operations: @touches.size, mix: @counts, skew }] }
+  phase = Phase {
+    operations: @touches.size,
+    mix: @counts,
+    skew,
+
+    // This step replaces the hot keys, and leaves many moves before they come around again.
+    drift: period.map(length => Drift { period: length, step: keys_midway.isqrt() }),
+  }
+
+  Plan { initial_keys: keys, phases: [phase] }
 }
 
 fn Trace.estimate_initial_keys(self) -> Size {

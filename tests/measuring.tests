@@ -1,4 +1,4 @@
-import workloads { Kind, Mix, Phase, Plan, Trace, Workload }
+import workloads { Drift, Kind, Mix, Phase, Plan, Trace, Workload }
 
 const reading = Phase { operations: 40_000, mix: Mix { reads: 1 }, skew: 1.0 }
 
@@ -54,4 +54,17 @@ test "any trace suggests a plan that runs, with its own length" (
   var log = Trace<u8>()
   for (kind, key) in events { log.record(kind, key % 8) }
   expect Workload(log.suggest(initial_keys.map(keys => Size(keys)))).count() == events.size
+}
+
+test "drift is found, and doesn't flatten the skew" {
+  period = each(3000, 8000, 20_000)
+  drifting = Phase { ..reading, skew: 1.1, drift: Drift { period, step: 1000 } }
+  phase = trace_of(100_000, drifting).suggest(100_000).phases[0]
+  expect phase.drift is some(drift) and 0.75 < F64(drift.period) / F64(period) < 1.35
+  expect phase.skew.is_near(1.1, 0.03)
+}
+
+test "a steady trace has no drift" {
+  log = trace_of(each(10, 1000, 1_000_000), Phase { ..reading, skew: each(0.0, 0.8, 1.5) })
+  expect log.suggest().phases[0].drift is none
 }
