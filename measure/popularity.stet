@@ -1,4 +1,6 @@
 // Estimates how many keys a trace drew from, and how skewed the draws were.
+//
+// `shares` says how far each operation counts as a draw, so that repeats don't pass for popularity.
 import ../generate/zipf
 import ./touch { Touch }
 
@@ -6,10 +8,10 @@ import ./touch { Touch }
 const steepest_skew = 64.0
 
 // How often each key was drawn.
-pub fn draws_by_key(touches: [Touch?], keys: Size) -> List<F64> {
+pub fn draws_by_key(touches: [Touch?], shares: [F64], keys: Size) -> List<F64> {
   var draws = List.filled(keys, 0.0)
-  for entry in touches {
-    if entry is some(touch) and touch.is_access { draws[touch.key] += 1.0 }
+  for at, entry in touches {
+    if entry is some(touch) { draws[touch.key] += shares[at] }
   }
 
   draws
@@ -17,15 +19,15 @@ pub fn draws_by_key(touches: [Touch?], keys: Size) -> List<F64> {
 
 // The chance that two draws name the same key, or none if there aren't two. Unlike the slope of the
 // sorted counts, it isn't biased by a trace that's too short to see most keys.
-fn collision_chance(touches: [Touch?]) -> F64? {
+fn collision_chance(touches: [Touch?], shares: [F64]) -> F64? {
   var draws = Map<Size, F64>(), total = 0.0, collisions = 0.0, pairs = 0.0
-  for entry in touches {
-    some(Touch { is_access: true, key, .. }) = entry else continue
+  for at, share in shares {
+    key = touches[at]?.key else continue
     edit earlier = draws.get_or_insert(key, 0.0)
-    collisions += earlier
-    pairs += total
-    earlier += 1.0
-    total += 1.0
+    collisions += share * earlier
+    pairs += share * total
+    earlier += share
+    total += share
   }
 
   if pairs > 0.0 { collisions / pairs } else { none }
@@ -33,17 +35,25 @@ fn collision_chance(touches: [Touch?]) -> F64? {
 
 // Drift makes a whole trace look flatter than any part of it, so this takes the median over
 // stretches that are too short for much drift.
-pub fn typical_collision_chance(touches: [Touch?], stretch: Size) -> F64? {
-  chances = touches.chunks(stretch).filter_map(collision_chance).sorted_by(chance => chance)
+pub fn typical_collision_chance(touches: [Touch?], shares: [F64], stretch: Size) -> F64? {
+  var chances = List<F64>()
+  for start in 0..touches.size by stretch {
+    end = min(start + stretch, touches.size)
+    if collision_chance(touches[start..end], shares[start..end]) is some(chance) {
+      chances.push(chance)
+    }
+  }
+
+  chances.sort_by(chance => chance)
   chances.get(chances.size / 2)
 }
 
 // The number of keys that were never drawn, judging by those that were drawn only once or twice.
 // This is Chao's estimate, which is right for equally popular keys, and low for skewed ones.
-pub fn undrawn_keys(draws: [F64]) -> Int {
+pub fn undrawn_keys(draws: [F64]) -> F64 {
   once = F64(draws.count(count => count.round() == 1.0))
   twice = F64(draws.count(count => count.round() == 2.0))
-  (once * (once - 1.0) / (2.0 * (twice + 1.0))).to_int() else panic("a trace has under 2^32 keys")
+  once * (once - 1.0) / (2.0 * (twice + 1.0))
 }
 
 // The skew at which draws from this many keys collide with this chance.

@@ -5,6 +5,6 @@ test "the skew is found from its exact collision chance" {
   expect skew_for(weights.sum(weight => (weight / total).powi(2)), weights.size) == skew
 }
 
-expect undrawn_keys([]) == 0
-expect undrawn_keys([5.0, 3.0, 9.0]) == 0
-expect undrawn_keys([1.0, 1.0, 1.0, 1.0, 2.0]) == 3
+expect undrawn_keys([]) == 0.0
+expect undrawn_keys([5.0, 3.0, 9.0]) == 0.0
+expect undrawn_keys([1.0, 1.0, 1.0, 1.0, 2.0]) == 3.0

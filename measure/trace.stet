@@ -3,6 +3,7 @@ import ../mix { Kind, Mix }
 import ../plan { Drift, Phase, Plan }
 import ./drift
 import ./popularity
+import ./repeats
 import ./touch { Touch }
 
 // K is the trace's own type of key, such as Text or Int.
@@ -52,16 +53,19 @@ pub fn Trace.repeats_within(self, distance: Size) -> Int {
 pub fn Trace.suggest(self, initial_keys: Size? = none) -> Plan {
   claim result.phases.size == 1 and result.phases[0].mix == @counts
 
-  keys = initial_keys else @estimate_initial_keys()
-  keys_midway = max(keys + (@counts.inserts - @counts.deletes) / 2, 1)
   period = drift.period(@touches, @keys.size)
   steady_stretch = if period is some(length) { length / 4 } else { max(@touches.size, 1) }
-  collision = popularity.typical_collision_chance(@touches, steady_stretch)
+  shares = repeats.draw_shares(@touches, steady_stretch)
+
+  keys = initial_keys else @estimate_initial_keys(shares)
+  keys_midway = max(keys + (@counts.inserts - @counts.deletes) / 2, 1)
+  collision = popularity.typical_collision_chance(@touches, shares, steady_stretch)
   skew = if collision is some(chance) { popularity.skew_for(chance, keys_midway) } else { 0.0 }
   phase = Phase {
     operations: @touches.size,
     mix: @counts,
     skew,
+    repeat: repeats.suggest(@touches, shares),
 
     // This step replaces the hot keys, and leaves many moves before they come around again.
     drift: period.map(length => Drift { period: length, step: keys_midway.isqrt() }),
@@ -70,13 +74,15 @@ pub fn Trace.suggest(self, initial_keys: Size? = none) -> Plan {
   Plan { initial_keys: keys, phases: [phase] }
 }
 
-fn Trace.estimate_initial_keys(self) -> Size {
+fn Trace.estimate_initial_keys(self, shares: [F64]) -> Size {
   var initial_draws = List<F64>()
-  for number, count in popularity.draws_by_key(@touches, @keys.size) {
+  for number, count in popularity.draws_by_key(@touches, shares, @keys.size) {
     if @keys.value_at(number).is_initial { initial_draws.push(count) }
   }
 
-  // Deletions can reveal more undrawn keys than the estimate allows for.
   drawn = initial_draws.count(count => count > 0.0)
-  max(drawn + popularity.undrawn_keys(initial_draws), initial_draws.size)
+  estimate = F64(drawn) + popularity.undrawn_keys(initial_draws)
+
+  // Deletions can reveal more keys than that, and a long scan can imply more than a plan may have.
+  estimate.to_int_clamped(initial_draws.size, plan.key_limit - @touches.size)
 }

@@ -1,4 +1,4 @@
-import workloads { Drift, Kind, Mix, Phase, Plan, Trace, Workload }
+import workloads { Drift, Kind, Mix, Phase, Plan, Repeat, Trace, Workload }
 
 const reading = Phase { operations: 40_000, mix: Mix { reads: 1 }, skew: 1.0 }
 
@@ -64,7 +64,20 @@ test "drift is found, and doesn't flatten the skew" {
   expect phase.skew.is_near(1.1, 0.03)
 }
 
-test "a steady trace has no drift" {
+test "a steady trace has no drift, and its hot keys aren't repeats" {
   log = trace_of(each(10, 1000, 1_000_000), Phase { ..reading, skew: each(0.0, 0.8, 1.5) })
-  expect log.suggest().phases[0].drift is none
+  phase = log.suggest().phases[0]
+  expect phase.drift is none and phase.repeat is none
+}
+
+test "repeats are found, and aren't taken for skew or drift" {
+  chance = each(0.2, 0.7)
+  (nearest, farthest) = each((1, 8), (100, 200))
+  repeating = Phase { ..reading, skew: 0.8, repeat: Repeat { chance, nearest, farthest } }
+  phase = trace_of(10_000, repeating).suggest(10_000).phases[0]
+  repeat = phase.repeat else panic("no repeats were found")
+  expect repeat.chance.is_near(chance, 0.025)
+  expect (repeat.nearest - nearest).abs() <= nearest / 20
+  expect (repeat.farthest - farthest).abs() <= farthest / 20
+  expect phase.skew.is_near(0.8, 0.03) and phase.drift is none
 }

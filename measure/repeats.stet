@@ -1,0 +1,137 @@
+// Tells a trace's repeats from its draws by popularity.
+//
+// A short distance alone means little, since a hot key soon comes back anyway. So the model is that
+// a key is accessed at the sum of two rates: its own draw rate, and a repeat rate that depends only
+// on how long ago it was touched. Each access is split between the two in proportion, the rates are
+// worked out again from the split, and so on (expectation-maximization).
+import ../plan { Repeat }
+import ./touch { Touch }
+
+const rounds = 30
+
+// Distances are grouped into bands that each have one repeat rate.
+const bands_per_doubling = 4.0
+
+// A band has repeats only if it has this many accesses, and this many times what draws explain.
+const least_accesses = 10
+const least_excess = 2.0
+
+// A smaller share of repeats than this is taken for noise.
+const noise = 0.01
+
+// An access that may be a repeat. A cell is a key during one steady stretch of the trace.
+type Candidate { at: Size, cell: Size, band: Size }
+
+// Returns the probability that each operation was a draw by popularity. A key's draw rate is taken
+// to be constant for `stretch` operations at a time.
+pub fn draw_shares(touches: [Touch?], stretch: Size) -> List<F64> {
+  (candidates, accesses) = find_candidates(touches, stretch)
+  waits = waits_by_band(touches)
+  var rates = first_repeat_rates(candidates, accesses, waits, stretch), draws = accesses
+  var shares = touches.map(entry => if entry?.is_access == true { 1.0 } else { 0.0 })
+  for _ in 0..rounds {
+    var repeats = List.filled(waits.size, 0.0), next_draws = copy accesses
+    for Candidate { at, cell, band } in candidates {
+      if rates[band] == 0.0 { continue }
+      repeat_share = rates[band] / (rates[band] + draws[cell] / F64(stretch))
+      shares[at] = 1.0 - repeat_share
+      repeats[band] += repeat_share
+      next_draws[cell] -= repeat_share
+    }
+
+    rates = List.filled_by(waits.size, band => repeats[band] / waits[band])
+    draws = next_draws
+  }
+
+  shares
+}
+
+// Describes the repeats that draw_shares found, or returns none if there are too few.
+pub fn suggest(touches: [Touch?], shares: [F64]) -> Repeat? {
+  var by_distance = List.filled(touches.size, 0.0), accesses = 0.0
+  for at, entry in touches {
+    some(Touch { is_access: true, distance, .. }) = entry else continue
+    accesses += 1.0
+    if distance is some(steps) { by_distance[steps] += 1.0 - shares[at] }
+  }
+
+  repeats = by_distance.sum()
+  if repeats <= noise * accesses { return none }
+  Repeat {
+    chance: (repeats / accesses).round_to(2),
+    nearest: distance_reaching(by_distance, noise * repeats),
+    farthest: distance_reaching(by_distance, (1.0 - noise) * repeats),
+  }
+}
+
+fn distance_reaching(by_distance: [F64], target: F64) -> Size {
+  var total = 0.0
+  for distance, repeats in by_distance {
+    total += repeats
+    if total >= target { return distance }
+  }
+
+  panic("the target is less than the total")
+}
+
+// Also returns the number of accesses in each cell.
+fn find_candidates(touches: [Touch?], stretch: Size) -> (List<Candidate>, List<F64>) {
+  var candidates = List<Candidate>(), accesses = Map<(Int, Int), F64>()
+  for at, entry in touches {
+    some(Touch { is_access: true, key, distance }) = entry else continue
+    cell = accesses.position_or_insert((key, at / stretch), 0.0)
+    accesses.value_at(cell) += 1.0
+    if distance is some(steps) {
+      candidates.push(Candidate { at, cell, band: band_of(steps) })
+    }
+  }
+
+  (candidates, accesses.values())
+}
+
+// For each band, the total time that keys spent untouched at its distances.
+fn waits_by_band(touches: [Touch?]) -> List<F64> {
+  // Each touch starts a wait, which lasts to the end of the trace unless a later touch ends it.
+  var by_length = List.filled(touches.size + 1, 0)
+  for at, entry in touches {
+    touch = entry else continue
+    by_length[touches.size - at] += 1
+    if touch.distance is some(steps) {
+      by_length[touches.size - (at - steps)] -= 1
+      by_length[steps] += 1
+    }
+  }
+
+  var waits = List.filled(band_of(by_length.size) + 1, 0.0), at_least_as_long = 0
+  for length in reverse 1..by_length.size {
+    at_least_as_long += by_length[length]
+    waits[band_of(length)] += F64(at_least_as_long)
+  }
+
+  waits
+}
+
+// A band starts with all its accesses as repeats, unless draws alone could explain them. Then its
+// rate is 0, and stays so.
+fn first_repeat_rates(
+  candidates: [Candidate],
+  accesses: [F64],
+  waits: [F64],
+  stretch: Size,
+) -> List<F64> {
+  var counts = List.filled(waits.size, 0), expected_waits = List.filled(waits.size, 0.0)
+  for Candidate { cell, band, .. } in candidates {
+    counts[band] += 1
+    expected_waits[band] += F64(stretch) / accesses[cell]
+  }
+
+  List.filled_by(waits.size, band => {
+    has_repeats =
+      counts[band] >= least_accesses and expected_waits[band] > least_excess * waits[band]
+    if has_repeats { F64(counts[band]) / waits[band] } else { 0.0 }
+  })
+}
+
+fn band_of(distance: Size) -> Size {
+  Size((bands_per_doubling * F64(distance).log2()).to_int() else panic("a distance is at least 1"))
+}
