@@ -3,32 +3,67 @@
 // Two accesses match if they name the same key. With steady popularity, matches are equally common
 // at every lag. With drift, they get rarer as the lag grows. If the hot keys are all replaced once
 // a period, matches have halved at half a period.
+//
+// Repeats give short lags extra matches too, so there are two ways to be sure of drift.
 import ./touch { Touch }
 
 // Each band of lags is compared with the one that's this many doublings shorter.
 const baseline_doublings = 3
 
-// Returns none if the trace shows no drift.
-pub fn period(touches: [Touch?], keys: Size) -> Size? {
-  length = 2.0 * (try half_life(touches, keys))
+// This many extra matches could be chance, in a short trace.
+const noise_matches = 100.0
+
+// Returns none if the hot keys don't change. `draw_shares` has each operation's chance of being a
+// draw, supposing that there's no drift.
+pub fn period(touches: [Touch?], draw_shares: [F64], keys: Size) -> Size? {
+  length = strong_period(touches, keys) else try weak_period(touches, draw_shares, keys)
 
   // The trace's ends cut off matches just as moves do, so a steady trace looks like one period.
-  if length > 0.75 * F64(touches.size) { return none }
-  Size(length.to_int() else panic("it's shorter than the trace"))
+  if is_clearly_shorter(length, F64(touches.size)) { length } else { none }
 }
 
-fn half_life(touches: [Touch?], keys: Size) -> F64? {
+// Allows for the error in an estimated period.
+pub fn is_clearly_shorter(estimate: Size, length: F64) -> Bool { F64(estimate) < 0.75 * length }
+
+// Finds drift that's too strong for repeats to explain. If a share p of accesses are repeats, they
+// give each access only p / (1 - p) extra matches, and this asks for more than twice that.
+fn strong_period(touches: [Touch?], keys: Size) -> Size? {
+  weights = touch.access_weights(touches)
+  accesses = weights.sum()
+  find_period(touches, weights, keys, lag => {
+    share = F64(touch.repeats_within(touches, lag)) / accesses
+    accesses * (1.0 + 2.0 * share / (1.0 - share))
+  })
+}
+
+// Finds weaker drift, in what's left when repeats are taken out. A hot key's repeats can't be told
+// from its draws, and leave each draw with up to p extra matches, so this asks for a little more.
+// It can miss strong drift, which is taken out along with the repeats.
+fn weak_period(touches: [Touch?], draw_shares: [F64], keys: Size) -> Size? {
+  draws = draw_shares.sum()
+  share = 1.0 - draws / touch.access_weights(touches).sum()
+  find_period(touches, draw_shares, keys, _ => draws * (share + 0.1))
+}
+
+// `allowance` gives the extra matches up to a lag that might not be due to drift.
+fn find_period(touches: [Touch?], weights: [F64], keys: Size, allowance: fn(Int) -> F64) -> Size? {
   // Band b has the lags from 2^b up to twice that.
-  var rates = List<F64>()
+  var rates = List<F64>(), matches = 0.0
   for band in 0..u64(touches.size).bit_width() {
-    rates.push(matches_per_lag(touches, keys, 1 << band))
+    lag = 1 << band
+    rates.push(matches_per_lag(touches, weights, keys, lag))
+    matches += rates[band] * F64(lag)
     if band <= baseline_doublings { continue }
 
     ratio = rates[band] / rates[band - baseline_doublings]
     earlier_ratio = rates[band - 1] / rates[band - 1 - baseline_doublings]
-    if ratio < 0.5 <= earlier_ratio and exceeds_repeats(touches, rates) {
-      earlier_lag = 0.75 * F64(1 << band)  // The middle of the band before.
-      return earlier_lag * ((earlier_ratio - 0.5) / (earlier_ratio - ratio)).exp2()
+    if not (ratio < 0.5 <= earlier_ratio and earlier_ratio.is_finite()) { continue }
+
+    extra_matches = matches - rates[band] * F64(2 * lag - 1)
+    if extra_matches > noise_matches + allowance(2 * lag) {
+      earlier_lag = 0.75 * F64(lag)  // The middle of the band before.
+      half_life = earlier_lag * ((earlier_ratio - 0.5) / (earlier_ratio - ratio)).exp2()
+      return Size((2.0 * half_life).to_int() else panic("it's between two bands"))
     }
   }
 
@@ -36,31 +71,15 @@ fn half_life(touches: [Touch?], keys: Size) -> F64? {
 }
 
 // The mean number of matches at each lag from `lag` up to twice that.
-fn matches_per_lag(touches: [Touch?], keys: Size, lag: Size) -> F64 {
-  var window = List.filled(keys, 0), matches = 0.0
+fn matches_per_lag(touches: [Touch?], weights: [F64], keys: Size, lag: Size) -> F64 {
+  var window = List.filled(keys, 0.0), matches = 0.0
   for now in lag..touches.size {
-    if accessed_key(touches, now - lag) is some(entering) { window[entering] += 1 }
-    if accessed_key(touches, now - 2 * lag) is some(leaving) { window[leaving] -= 1 }
-    if accessed_key(touches, now) is some(key) { matches += F64(window[key]) }
+    entering = now - lag
+    leaving = entering - lag
+    if touches[entering]?.key is some(key) { window[key] += weights[entering] }
+    if leaving >= 0 and touches[leaving]?.key is some(key) { window[key] -= weights[leaving] }
+    if touches[now]?.key is some(key) { matches += weights[now] * window[key] }
   }
 
   matches / F64(lag)
-}
-
-fn accessed_key(touches: [Touch?], at: Int) -> Size? {
-  touch = try try touches.get(at)
-  if touch.is_access { touch.key } else { none }
-}
-
-// Repeats make matches commoner at short lags too. But if a share p of accesses are repeats, they
-// give each access only p / (1 - p) extra matches, where a key that's hot for a while gives far
-// more.
-fn exceeds_repeats(touches: [Touch?], rates: [F64]) -> Bool {
-  last_band = rates.size - 1
-  var extra_matches = 0.0
-  for band, rate in rates { extra_matches += (rate - rates[last_band]) * F64(1 << band) }
-
-  accesses = F64(touches.count(entry => entry?.is_access == true))
-  share = F64(touch.repeats_within(touches, 2 << last_band)) / accesses
-  extra_matches / accesses > 1.0 + 2.0 * share / (1.0 - share)  // The rest is a margin for noise.
 }

@@ -28,7 +28,7 @@ pub fn draw_shares(touches: [Touch?], stretch: Size) -> List<F64> {
   (candidates, accesses) = find_candidates(touches, stretch)
   waits = waits_by_band(touches)
   var rates = first_repeat_rates(candidates, accesses, waits, stretch), draws = accesses
-  var shares = touches.map(entry => if entry?.is_access == true { 1.0 } else { 0.0 })
+  var shares = touch.access_weights(touches)
   for _ in 0..rounds {
     var repeats = List.filled(waits.size, 0.0), next_draws = copy accesses
     for Candidate { at, cell, band } in candidates {
@@ -94,9 +94,9 @@ fn waits_by_band(touches: [Touch?]) -> List<F64> {
   // Each touch starts a wait, which lasts to the end of the trace unless a later touch ends it.
   var by_length = List.filled(touches.size + 1, 0)
   for at, entry in touches {
-    touch = entry else continue
+    some(Touch { distance, .. }) = entry else continue
     by_length[touches.size - at] += 1
-    if touch.distance is some(steps) {
+    if distance is some(steps) {
       by_length[touches.size - (at - steps)] -= 1
       by_length[steps] += 1
     }

@@ -14,3 +14,8 @@ pub fn repeats_within(touches: [Touch?], farthest: Int) -> Int {
       and distance <= farthest
   )
 }
+
+// 1 for each access, and 0 for any other operation.
+pub fn access_weights(touches: [Touch?]) -> List<F64> {
+  touches.map(entry => if entry?.is_access == true { 1.0 } else { 0.0 })
+}

@@ -53,9 +53,15 @@ pub fn Trace.repeats_within(self, distance: Size) -> Int {
 pub fn Trace.suggest(self, initial_keys: Size? = none) -> Plan {
   claim result.phases.size == 1 and result.phases[0].mix == @counts
 
-  period = drift.period(@touches, @keys.size)
-  steady_stretch = if period is some(length) { length / 4 } else { max(@touches.size, 1) }
-  shares = repeats.draw_shares(@touches, steady_stretch)
+  // Drift, repeats and skew all make keys come back sooner, so each is measured with the earlier
+  // ones taken out.
+  var steady_stretch = max(@touches.size, 1)
+  var shares = repeats.draw_shares(@touches, steady_stretch)
+  period = drift.period(@touches, shares, @keys.size)
+  if period is some(length) {
+    steady_stretch = length / 4  // Most such stretches fall between two moves.
+    shares = repeats.draw_shares(@touches, steady_stretch)
+  }
 
   keys = initial_keys else @estimate_initial_keys(shares)
   keys_midway = max(keys + (@counts.inserts - @counts.deletes) / 2, 1)
@@ -66,18 +72,32 @@ pub fn Trace.suggest(self, initial_keys: Size? = none) -> Plan {
     mix: @counts,
     skew,
     repeat: repeats.suggest(@touches, shares),
-
-    // This step replaces the hot keys, and leaves many moves before they come around again.
-    drift: period.map(length => Drift { period: length, step: keys_midway.isqrt() }),
+    drift: if period is some(length) { @drift_for(length, keys_midway) } else { none },
   }
 
   Plan { initial_keys: keys, phases: [phase] }
+}
+
+// Hot keys also change because they're deleted. The mix does that already, so it takes a faster
+// change than that to suggest drift.
+fn Trace.drift_for(self, period: Size, live_keys: Size) -> Drift? {
+  turnovers = F64(@counts.deletes) / F64(live_keys)
+  if not drift.is_clearly_shorter(period, F64(@touches.size) / (1.0 + turnovers)) { return none }
+
+  // This step replaces the hot keys, and leaves many moves before they come around again.
+  Drift { period, step: live_keys.isqrt() }
 }
 
 fn Trace.estimate_initial_keys(self, shares: [F64]) -> Size {
   var initial_draws = List<F64>()
   for number, count in popularity.draws_by_key(@touches, shares, @keys.size) {
     if @keys.value_at(number).is_initial { initial_draws.push(count) }
+  }
+
+  // A trace that meets no new key in its second half has shown all that it uses, even if it only
+  // drew each one once and then looped.
+  if @touches[..@touches.size / 2].any(entry => entry?.key == @keys.size - 1) {
+    return initial_draws.size
   }
 
   drawn = initial_draws.count(count => count > 0.0)

@@ -81,3 +81,29 @@ test "repeats are found, and aren't taken for skew or drift" {
   expect (repeat.farthest - farthest).abs() <= farthest / 20
   expect phase.skew.is_near(0.8, 0.03) and phase.drift is none
 }
+
+test "drift is found behind many repeats" {
+  repeat = Repeat { chance: 0.8, farthest: 20 }
+  both = Phase { ..reading, repeat, drift: Drift { period: 10_000, step: 300 } }
+  phase = trace_of(10_000, both).suggest(10_000).phases[0]
+  expect phase.drift is some(drift) and 7500 < drift.period < 13_500
+  expect phase.repeat is some(found) and found.chance.is_near(0.8, 0.025)
+  expect phase.skew.is_near(1.0, 0.05)
+}
+
+test "keys that come and go aren't drift" {
+  churning = Phase { ..reading, mix: Mix { reads: 8, inserts: 1, deletes: 1 }, skew: 0.0 }
+  expect trace_of(each(500, 4000), churning).suggest().phases[0].drift is none
+}
+
+test "a scan that loops is all repeats at its own length" {
+  length = each(7, 100, 1500)
+  var log = Trace<Int>()
+  for step in 0..30_000 { log.record(:read, step % length) }
+  plan = log.suggest()
+  expect plan.initial_keys == length and plan.phases[0].drift is none
+  expect plan.phases[0].repeat is some(repeat)
+    and repeat.chance > 0.9
+    and repeat.nearest == length
+    and repeat.farthest == length
+}
