@@ -1,0 +1,56 @@
+// Runs large workloads through an optimized build, checks them, and prints how long they take.
+import workloads { Drift, Mix, Phase, Plan, Repeat, Trace, Workload }
+
+const operations = 2_000_000
+const reading = Phase { operations, mix: Mix { reads: 1 }, skew: 1.0 }
+
+const everything = Phase {
+  ..reading,
+  mix: Mix { reads: 70, updates: 15, inserts: 5, deletes: 5, read_misses: 4, delete_misses: 1 },
+  repeat: Repeat { chance: 0.3, farthest: 1000 },
+  drift: Drift { period: 200_000, step: 5000 },
+}
+
+fn main() {
+  for initial_keys in [1_000_000, (1 << 53) - operations] {
+    time_stream("reads", Plan { initial_keys, phases: [reading] })
+    plan = Plan { initial_keys, hot_spots: 7, phases: [everything] }
+    time_stream("everything", plan)
+    check_keys(plan)
+  }
+
+  check_suggestion(Plan { initial_keys: 1_000_000, phases: [everything] })
+}
+
+fn time_stream(name: Str, plan: Plan) {
+  start = Clock.monotonic()
+  if Workload(plan).count() != operations { panic("the stream has the wrong length") }
+  nanoseconds = (Clock.monotonic() - start).micros() * 1000 / operations
+  Console.print("{name}, {plan.initial_keys} keys: {nanoseconds} ns an operation")
+}
+
+fn check_keys(plan: Plan) {
+  var changed = Map<Int, Bool>()
+  for operation in Workload(plan) {
+    is_live = changed.get(operation.key) else (0 <= operation.key < plan.initial_keys)
+    if is_live != (operation.kind is :read | :update | :delete) { panic("wrong key: {operation}") }
+    if operation.kind is :insert | :delete { changed[operation.key] = not is_live }
+  }
+}
+
+fn check_suggestion(plan: Plan) {
+  var log = Trace<Int>()
+  for operation in Workload(plan) { log.record(operation.kind, operation.key) }
+
+  start = Clock.monotonic()
+  phase = log.suggest().phases[0]
+  Console.print("suggesting from {operations} operations: {Clock.monotonic() - start}")
+  if not phase.skew.is_near(1.0, 0.03) { panic("the skew wasn't recovered") }
+  if not (phase.repeat is some(repeat) and repeat.chance.is_near(0.3, 0.03)) {
+    panic("the repeats weren't recovered")
+  }
+
+  if not (phase.drift is some(drift) and 150_000 < drift.period < 250_000) {
+    panic("the drift wasn't recovered")
+  }
+}
