@@ -1,6 +1,6 @@
 // Turns a plan into a stream of operations.
 import ../mix { Kind, Mix }
-import ../plan { Fallback, InvalidPlan, Plan }
+import ../plan { Fallback, InvalidPlan, Phase, Plan }
 import ./picker { Picker, Repeated }
 import ./population { Population }
 
@@ -34,10 +34,19 @@ pub type Workload {
   claim every index in 0..@phase { @remaining(index) == 0 }
   claim if @plan.capacity is some(capacity) { @population.size <= capacity }
 
+  // No key or count can overflow.
+  claim @population.next_key <= @plan.initial_keys + @tallies.sum(tally => tally.emitted.total())
+  claim every tally in @tallies {
+    max(tally.replaced.total(), tally.repeats + tally.repeats_not_found) <= tally.emitted.total()
+  }
+
 // The same plan and seed always give the same operations.
 pub fn Workload.new(take plan: Plan, seed: Int = 0) -> Workload fails InvalidPlan {
   claim succeeds == plan.is_valid()
-  claim if succeeds { identical(result.plan, plan) }
+  claim if succeeds {
+    identical(result.plan, plan) and result.live_count() == plan.initial_keys
+  }
+
   claim if succeeds {
     every key: Int { result.is_live(key) == (0 <= key < plan.initial_keys) }
   }
@@ -73,6 +82,7 @@ pub Workload is Iterator {
   fn next(edit self) -> Operation? {
     spec before = old self
 
+    claim never panics
     claim identical(@plan, before.plan)
     claim (result is none) == every index in 0..@tallies.size { before.remaining(index) == 0 }
     claim if result is some(operation) {
@@ -88,6 +98,7 @@ pub Workload is Iterator {
     while @phase < @tallies.size and @remaining(@phase) == 0 { @phase += 1 }
     phase = try @plan.phases.get(@phase)
 
+    proof emitted_is_within_plan(@tallies, @plan.phases, @phase)
     wanted = @picker.kind(phase.mix)
     replacement = @replacement(wanted, phase.fallback)
     kind = replacement else wanted
@@ -178,5 +189,21 @@ spec fn Tally.is_one_more(self, operation: Operation, before: Tally) -> Bool {
   @emitted.total() == before.emitted.total() + 1 and every kind: Kind {
     @emitted.get(kind) == before.emitted.get(kind) + Int(operation.kind == kind)
       and @replaced.get(kind) == before.replaced.get(kind) + Int(operation.replaces == kind)
+  }
+}
+
+// While a phase has operations left, so does the whole plan.
+proof fn emitted_is_within_plan(tallies: [Tally], phases: [Phase], unfinished: Size) {
+  require tallies.size == phases.size
+  require every index, tally in tallies {
+    tally.emitted.total() + Int(index == unfinished) <= phases[index].operations
+  }
+
+  claim tallies.sum(tally => tally.emitted.total()) + Int(unfinished < tallies.size)
+    <= phases.sum(phase => i128(phase.operations))
+
+  last = tallies.size - 1
+  if last >= 0 {
+    emitted_is_within_plan(tallies[..last], phases[..last], unfinished)
   }
 }
