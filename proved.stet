@@ -26,8 +26,6 @@ pub fn store_accepts_stream(plan: Plan, seed: Int) -> List<Operation> {
       workload.is_live(key) == holds(plan.initial_keys, stream, key)
     }
 
-    invariant names_right_keys(plan.initial_keys, stream)
-
     stream.push(workload.next() else return stream)
   }
 }
@@ -41,7 +39,6 @@ pub fn phases_are_exact(plan: Plan, seed: Int, index: Size) -> List<Operation> {
 
   var workload = Workload(plan, seed), stream = List<Operation>()
   loop {
-    invariant identical(workload.plan, plan)
     invariant stream.count(operation => operation.phase == index)
       == workload.tallies[index].emitted.total()
 
@@ -63,7 +60,6 @@ pub fn replacements_are_counted(
 
   var workload = Workload(plan, seed), stream = List<Operation>()
   loop {
-    invariant identical(workload.plan, plan)
     invariant stream.count(operation => operation.phase == index and operation.replaces == kind)
       == workload.tallies[index].replaced.get(kind)
 

@@ -38,7 +38,6 @@ pub fn Population.key_at(self, slot: Int) -> Int {
   require 0 <= slot < @size
   claim @has(result) and 0 <= result < @next_key
 
-  proof @layout.is_one_to_one()
   @moved_keys.get(slot) else @layout.key_in(slot)
 }
 
