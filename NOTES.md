@@ -11,4 +11,17 @@
 4. An operation is replaced only when it's impossible, only by the fallback that I declared, and every replacement is counted.
 5. The stream has the mix, the skew, the drift and the repeat distances that I asked for.
 6. The same plan and seed give me the same stream.
-7. A trillion keys cost me no more memory or start-up time than ten do.
+7. Starting with a trillion keys costs me no more memory or time than starting with ten.
+
+## Other rules
+- A write is an update of a live key or an insertion of a new one.
+- A distance counts operations, and not distinct keys. A miss counts as an operation, but touches no key.
+- An insertion takes the next unused number, and joins the end of the ring of ranks, which is the coldest place until the hot spots drift.
+- When a key is deleted, the key at the end of that ring takes over its rank. So deletions slowly mix other keys into a hot spot's run of neighbors.
+- A miss names a deleted key or one that hasn't been inserted yet, and ignores popularity.
+- Hot spots stay where they drifted to, and repeats can reach back, from one phase to the next.
+- A repeat tries 32 distances before it gives up. Near ones succeed more often than far ones, most of all when the chance is high.
+- A key that's drawn by popularity may come back at any distance, even one below a repeat's `nearest`.
+- A fallback that would itself be impossible is refused with the plan.
+- A plan's initial keys and operations add up to at most 2^53, because ranks are drawn as floats. Above about 10^14 keys, rounding skips some of the coldest ranks.
+- A trace believes each operation's kind, even if it contradicts earlier ones.

@@ -1,4 +1,5 @@
-// Generates streams of reads, writes and deletions over a changing set of keys, for benchmarks.
+// Generates streams of reads, writes and deletions over a changing set of keys, for benchmarks, and
+// measures real traces to suggest settings. README.md has examples.
 
 pub module
 
