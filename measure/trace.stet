@@ -80,7 +80,7 @@ pub fn Trace.suggest(self, initial_keys: Size? = none) -> Plan {
 
 // Hot keys also change because they're deleted. The mix does that already, so it takes a faster
 // change than that to suggest drift.
-fn Trace.drift_for(self, period: Size, live_keys: Size) -> Drift? {
+fn Trace.drift_for(self, period: Size, live_keys: Int) -> Drift? {
   turnovers = F64(@counts.deletes) / F64(live_keys)
   if not drift.is_clearly_shorter(period, F64(@touches.size) / (1.0 + turnovers)) { return none }
 

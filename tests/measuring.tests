@@ -1,4 +1,4 @@
-import workloads { Drift, Kind, Mix, Phase, Plan, Repeat, Trace, Workload }
+import workloads { Drift, InvalidPlan, Kind, Mix, Phase, Plan, Repeat, Trace, Workload }
 
 const reading = Phase { operations: 40_000, mix: Mix { reads: 1 }, skew: 1.0 }
 
@@ -106,4 +106,23 @@ test "a scan that loops is all repeats at its own length" {
     and repeat.chance > 0.9
     and repeat.nearest == length
     and repeat.farthest == length
+}
+
+// Short random traces seldom have enough repeats or drift to reach the code that estimates them.
+test "a trace of bursts suggests a plan that runs" (bursts: [(Kind, u8, u8); 8]) {
+  var log = Trace<Int>()
+  for (kind, first_key, length) in bursts {
+    width = 1 + Int(first_key) % 5
+    for step in 0..Int(length) { log.record(kind, Int(first_key) + step % width) }
+  }
+
+  expect Workload(log.suggest()).remaining(0) == log.counts.total()
+}
+
+test "more initial keys than a plan may have are refused by the workload" {
+  mix = Mix { reads: 9, inserts: 1 }
+  drifting = Phase { ..reading, mix, skew: 1.5, drift: Drift { period: 5000, step: 100 } }
+  plan = trace_of(10_000, drifting).suggest(1 << 56)
+  expect plan.phases[0].drift is not none
+  expect Workload(plan) fails InvalidPlan { problem: :too_many_keys, .. }
 }
