@@ -95,6 +95,16 @@ pub Workload is Iterator {
       @tallies == before.tallies and identical(@population, before.population)
     }
 
+    // The mix is asked once, and the operation says what it asked for. Without this, a fallback of
+    // a kind that's also in the mix could pass for an ordinary operation, and go uncounted.
+    claim Picker.kind.calls.size <= 1
+    claim if result is some(operation) {
+      any Picker.kind(_, weights) returned asked {
+        weights == @plan.phases[operation.phase].mix
+          and asked == (operation.replaces else operation.kind)
+      }
+    }
+
     while @phase < @tallies.size and @remaining(@phase) == 0 { @phase += 1 }
     phase = try @plan.phases.get(@phase)
 

@@ -1,5 +1,7 @@
 // Checks the exact rules from a user's side.
-import workloads { Drift, Fallback, InvalidPlan, Kind, Mix, Phase, Plan, Repeat, Victims, Workload }
+import workloads {
+  Drift, Fallback, InvalidPlan, Kind, Mix, Phase, Plan, Repeat, Tally, Victims, Workload,
+}
 
 // Small numbers make a store that's often empty or full.
 type Few = Int where 0 <= it <= 4
@@ -100,6 +102,25 @@ test "deletions that outlast the keys become the declared misses" {
   while workload.next() is not none {}
   expect workload.tallies[0].emitted == Mix { deletes: 3, delete_misses: 7 }
   expect workload.tallies[0].replaced == Mix { deletes: 7 }
+}
+
+test "insertions into a full store are counted, though the mix has their fallback too" {
+  writing = Phase { operations: 10_000, mix: Mix { inserts: 3, updates: 1 }, skew: 1.0 }
+  var workload = Workload(Plan { initial_keys: 5, capacity: 5, phases: [writing] })
+  while workload.next() is not none {}
+  Tally { emitted, replaced, .. } = workload.tallies[0]
+  expect emitted == Mix { updates: 10_000 }
+  expect 7300 < replaced.inserts < 7700 and replaced.total() == replaced.inserts
+}
+
+test "reads of an empty store are counted, though the mix has their fallback too" {
+  fallback = Fallback { when_empty: :read_miss }
+  reading = Phase { operations: 10_000, mix: Mix { reads: 3, read_misses: 1 }, skew: 1.0, fallback }
+  var workload = Workload(Plan { phases: [reading] })
+  while workload.next() is not none {}
+  Tally { emitted, replaced, .. } = workload.tallies[0]
+  expect emitted == Mix { read_misses: 10_000 }
+  expect 7300 < replaced.reads < 7700 and replaced.total() == replaced.reads
 }
 
 test "misses name both deleted keys and keys that never existed" {
