@@ -16,6 +16,8 @@ pub type Zipf {
   area: F64 = 0.0,
   first_rank_end: F64,
 }
+  claim identical(@first_rank_end, area_to(1.5, @skew))
+  claim @ranks == 0 or identical(@area, whole_area(@ranks, @skew, @first_rank_end))
 
 pub fn Zipf.new(skew: F64) -> Zipf {
   Zipf {
@@ -30,10 +32,15 @@ pub fn Zipf.draw(edit self, edit rng: Rng, ranks: Int) -> Int {
   require ranks >= 1
   claim 1 <= result <= ranks
 
+  // The area is never left over from another number of ranks, which would keep a growing store from
+  // drawing its new keys.
+  claim identical(@skew, old @skew)
+  claim @skew == 0.0 or identical(@area, whole_area(ranks, @skew, @first_rank_end))
+
   if @skew == 0.0 { return 1 + rng.below(ranks) }
   if ranks != @ranks {
     @ranks = ranks
-    @area = 1.0 + (area_to(F64(ranks) + 0.5, @skew) - @first_rank_end)
+    @area = whole_area(ranks, @skew, @first_rank_end)
   }
 
   loop {
@@ -55,6 +62,12 @@ pub fn weight(rank: Int, skew: F64) -> F64 { F64(rank).pow(-skew) }
 pub fn area_to(point: F64, skew: F64) -> F64 {
   power = 1.0 - skew
   if power == 0.0 { point.ln() } else { (power * point.ln()).expm1() / power }
+}
+
+// The area that a point is picked from: the first rank's weight, and the curve over the other
+// ranks.
+fn whole_area(ranks: Int, skew: F64, first_rank_end: F64) -> F64 {
+  1.0 + (area_to(F64(ranks) + 0.5, skew) - first_rank_end)
 }
 
 // The inverse of area_to.

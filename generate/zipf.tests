@@ -32,3 +32,12 @@ test "an enormous skew always draws the first rank" {
   ranks = each(1, 2, 1 << 53)
   for _ in 0..1000 { expect zipf.draw(edit rng, ranks) == 1 }
 }
+
+test "a draw doesn't depend on the numbers of ranks before it" (sizes: List<u8>, seed: Int) {
+  skew = each(0.5, 1.0, 2.0)
+  var used = Zipf(skew), rng = random.new(seed), same_rng = random.new(seed)
+  for size in sizes {
+    var fresh = Zipf(skew)
+    expect used.draw(edit rng, 1 + Int(size)) == fresh.draw(edit same_rng, 1 + Int(size))
+  }
+}

@@ -34,6 +34,26 @@ test "each phase has its own skew" {
   }
 }
 
+test "the ranks cover the live keys as the store grows and shrinks" {
+  growing = Phase { ..reading, operations: 2, mix: Mix { inserts: 1 } }
+  shrinking = Phase {
+    ..hottest_only,
+    operations: 1,
+    mix: Mix { deletes: 1 },
+    victims: :popular_keys,
+  }
+
+  phases = [reading, growing, reading, shrinking, reading]
+  stream = Workload(Plan { initial_keys: 2, phases }).list()
+  for (phase, ranked) in [(0, [0, 1][..]), (2, [0, 1, 2, 3][..]), (4, [3, 1, 2][..])] {
+    harmonic = List.filled_by(ranked.size, i => 1.0 / F64(i + 1)).sum()
+    for i, key in ranked {
+      count = stream.count(operation => operation.phase == phase and operation.key == key)
+      expect (F64(count) / 20_000.0).is_near(1.0 / F64(i + 1) / harmonic, 0.012)
+    }
+  }
+}
+
 test "hot spots are evenly spaced, and drift together" {
   drifting = Phase { ..reading, drift: Drift { period: 10_000, step: 30 } }
   keys = keys_of(Plan { initial_keys: 3000, hot_spots: 3, phases: [drifting] })
