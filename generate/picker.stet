@@ -1,7 +1,7 @@
 // Makes a workload's random choices.
 import random { Rng }
 import ../mix { Kind, Mix }
-import ../plan { Drift, Phase }
+import ../plan { Drift, Phase, Victims }
 import ./history { History }
 import ./population { Population }
 import ./zipf { Zipf }
@@ -39,6 +39,24 @@ pub fn Picker.key(edit self, kind: Kind, phase: Phase, population: Population) -
 
   claim population.has(result.0) == kind.needs_live_key
   claim if kind is :insert { result.0 == population.next_key }
+
+  // Reads and updates are repeats with the phase's chance, and nothing else ever is.
+  claim if kind is :read | :update and phase.repeat is some(repeat) {
+    any Rng.chance(_, chance) returned is_wanted {
+      identical(chance, repeat.chance) and is_wanted == (result.1 is not :no)
+    }
+  } else {
+    result.1 is :no
+  }
+
+  // The rest are drawn by popularity, with the phase's skew.
+  claim if follows_popularity(kind, phase.victims, result.1) {
+    any Picker.popular_key(_, skew, _) returned key {
+      identical(skew, phase.skew) and key == result.0
+    }
+  }
+
+  claim Rng.chance.calls.size <= 1 and Picker.popular_key.calls.size <= 1
 
   match kind {
     :read | :update => @repeated_or_popular_key(phase, population)
@@ -100,6 +118,13 @@ fn Picker.popular_key(edit self, skew: F64, population: Population) -> Int {
   require population.size > 0
   claim population.has(result)
 
+  // Every live key has a rank, and the sampler is never left over from another skew.
+  claim any Zipf.draw(zipf, _, ranks) returned rank {
+    (zipf.skew == skew or skew.is_nan())
+      and ranks == population.size
+      and result == population.key_at((@hottest_slot + rank - 1) % ranks)
+  }
+
   if skew != @zipf.skew { @zipf = Zipf(skew) }
   rank = @zipf.draw(edit @rng, population.size)
   population.key_at((@hottest_slot + rank - 1) % population.size)
@@ -112,4 +137,12 @@ fn Picker.missing_key(edit self, population: Population) -> Int {
 
   key = @rng.between(0, population.next_key)
   if population.has(key) { key + population.next_key } else { key }
+}
+
+spec fn follows_popularity(kind: Kind, victims: Victims, repeated: Repeated) -> Bool {
+  match kind {
+    :read | :update => repeated is not :at_distance(_)
+    :delete => victims is :popular_keys
+    :insert | :read_miss | :delete_miss => false
+  }
 }

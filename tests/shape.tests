@@ -34,6 +34,31 @@ test "each phase has its own skew" {
   }
 }
 
+test "updates follow the skew as reads do" {
+  updating = Phase { ..reading, mix: each(Mix { updates: 1 }, Mix { reads: 1, updates: 1 }) }
+  stream = Workload(Plan { initial_keys: 3, phases: [updating] }).list()
+  updates = stream.filter(operation => operation.kind is :update)
+  for key in 0..3 {
+    share = F64(updates.count(operation => operation.key == key)) / F64(updates.size)
+    expect share.is_near([6.0, 3.0, 2.0][key] / 11.0, 0.016)
+  }
+}
+
+test "a repeat that isn't found, and a popular victim, follow the skew too" {
+  once = Phase { operations: 1, mix: Mix { updates: 1 }, skew: 1.0 }
+  phase = each(
+    Phase { ..once, repeat: Repeat { chance: 1.0, farthest: 5 } },
+    Phase { ..once, mix: Mix { deletes: 1 }, victims: :popular_keys },
+  )
+
+  plan = Plan { initial_keys: 3, phases: [phase] }
+  keys = List.filled_by(5000, seed => Workload(plan, seed).list()[0].key)
+  for key in 0..3 {
+    share = F64(keys.count(other => other == key)) / 5000.0
+    expect share.is_near([6.0, 3.0, 2.0][key] / 11.0, 0.025)
+  }
+}
+
 test "the ranks cover the live keys as the store grows and shrinks" {
   growing = Phase { ..reading, operations: 2, mix: Mix { inserts: 1 } }
   shrinking = Phase {
@@ -84,7 +109,8 @@ test "deletions aim at popular keys only if they're asked to" {
 
 test "repeats get their share, cover their distances, and are counted" {
   chance = each(0.1, 0.5, 0.9)
-  repeating = Phase { ..reading, repeat: Repeat { chance, nearest: 20, farthest: 60 } }
+  mix = each(Mix { reads: 1 }, Mix { updates: 1 })
+  repeating = Phase { ..reading, mix, repeat: Repeat { chance, nearest: 20, farthest: 60 } }
   var workload = Workload(Plan { initial_keys: 1_000_000, phases: [repeating] })
   var distances = List<Int>(), not_found = 0
   while workload.next() is some(operation) {
