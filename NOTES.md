@@ -10,7 +10,7 @@
 3. Each phase gives me exactly as many operations as I asked for, and phases come in my order.
 4. An operation is replaced only when it's impossible, only by the fallback that I declared, and every replacement is counted.
 5. The stream has the mix, the skew, the drift and the repeat distances that I asked for.
-6. The same plan and seed give me the same stream.
+6. The same plan and seed give me the same stream, in this version and in later ones.
 7. Starting with a trillion keys costs me no more memory or time than starting with ten.
 
 ## Other rules
