@@ -68,3 +68,47 @@ pub fn replacements_are_counted(
 
   (stream, workload.tallies[index].replaced.get(kind))
 }
+
+spec fn touched_by(operation: Operation) -> Int? {
+  if operation.kind is :read_miss | :delete_miss { none } else { operation.key }
+}
+
+// Whether an operation that's marked as a repeat is one, given the operations before it.
+spec fn is_true_repeat(plan: Plan, earlier: [Operation], operation: Operation) -> Bool {
+  :at_distance(distance) = operation.repeated else return true
+  repeat = plan.phases.get(operation.phase)?.repeat else return false
+  then = earlier.size - distance
+  repeat.nearest <= distance <= repeat.farthest
+    and 0 <= then < earlier.size
+    and touched_by(earlier[then]) == operation.key
+    and every since in then + 1..earlier.size { touched_by(earlier[since]) != operation.key }
+}
+
+spec fn has_true_repeats(plan: Plan, stream: [Operation]) -> Bool {
+  last = stream.last() else return true
+  earlier = stream[..stream.size - 1]
+  is_true_repeat(plan, earlier, last) and has_true_repeats(plan, earlier)
+}
+
+// A repeat names a key that was last touched at exactly its distance, from nearest to farthest.
+pub fn repeats_are_exact(plan: Plan, seed: Int) -> List<Operation> {
+  claim if succeeds { has_true_repeats(plan, result) }
+
+  var workload = Workload(plan, seed), stream = List<Operation>()
+  loop {
+    invariant identical(workload.plan, plan) and has_true_repeats(plan, stream)
+    invariant workload.remembered() <= stream.size
+    invariant every at in stream.size - workload.remembered()..stream.size {
+      touched_by(stream[at]) == workload.touched_at(stream.size - at)
+    }
+
+    spec before = workload
+    operation = workload.next() else return stream
+    prove every at in stream.size - before.remembered()..stream.size {
+      touched_by(stream[at]) == before.touched_at(stream.size - at)
+    }
+
+    prove is_true_repeat(plan, stream, operation)
+    stream.push(operation)
+  }
+}

@@ -16,13 +16,16 @@ pub type Repeated = no | at_distance(Size) | not_found
 pub type Picker {
   rng: Rng,
   zipf: Zipf,
-  history: History,
+  pub readonly history: History,
 
   // Ranks count up from this slot, and wrap around after the last one.
   hottest_slot: Size = 0,
 }
 
 pub fn Picker.new(phases: [Phase], seed: Int) -> Picker {
+  claim result.history.size() == 0
+  claim every phase in phases { (phase.repeat?.farthest else 0) <= result.history.span }
+
   farthest = phases.filter_map(phase => phase.repeat?.farthest).max() else 0
   Picker { rng: random.new(seed), zipf: Zipf(0.0), history: History(farthest) }
 }
@@ -48,6 +51,8 @@ pub fn Picker.key(edit self, kind: Kind, phase: Phase, population: Population) -
   } else {
     result.1 is :no
   }
+
+  claim if result.1 is :at_distance(distance) { @history.was_last_touched(result.0, distance) }
 
   // The rest are drawn by popularity, with the phase's skew.
   claim if follows_popularity(kind, phase.victims, result.1) {

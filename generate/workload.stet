@@ -34,6 +34,9 @@ pub type Workload {
   claim every index in 0..@phase { @remaining(index) == 0 }
   claim if @plan.capacity is some(capacity) { @population.size <= capacity }
 
+  // No repeat is out of the history's reach.
+  claim every phase in @plan.phases { (phase.repeat?.farthest else 0) <= @picker.history.span }
+
   // No key or count can overflow.
   claim @population.next_key <= @plan.initial_keys + @tallies.sum(tally => tally.emitted.total())
   claim every tally in @tallies {
@@ -54,6 +57,8 @@ pub fn Workload.new(take plan: Plan, seed: Int = 0) -> Workload fails InvalidPla
   claim if succeeds {
     every tally in result.tallies { tally == Tally {} }
   }
+
+  claim if succeeds { result.remembered() == 0 }
 
   plan.check()
   Workload {
@@ -93,6 +98,14 @@ pub Workload is Iterator {
         and @has_counted(operation, before)
     } else {
       @tallies == before.tallies and identical(@population, before.population)
+    }
+
+    claim if result is some(operation) {
+      before.follows_repeat(operation)
+        and @picker.history.has_added(
+          if operation.kind.is_miss { none } else { operation.key },
+          before.picker.history,
+        )
     }
 
     // The mix is asked once, and the operation says what it asked for. Without this, a fallback of
@@ -173,6 +186,22 @@ spec fn Workload.follows_mix(self, operation: Operation) -> Bool {
   }
 }
 
+// A repeat's key was last touched at exactly its distance, which is one that the phase asks for.
+spec fn Workload.follows_repeat(self, operation: Operation) -> Bool {
+  :at_distance(distance) = operation.repeated else return true
+  repeat = @plan.phases.get(operation.phase)?.repeat else return false
+  operation.kind is :read | :update
+    and repeat.nearest <= distance <= repeat.farthest
+    and @picker.history.was_last_touched(operation.key, distance)
+}
+
+// These two let proved.stet compare the history with the stream.
+pub spec fn Workload.remembered(self) -> Int { @picker.history.size() }
+
+pub spec fn Workload.touched_at(self, distance: Int) -> Int? {
+  @picker.history.touched_at(distance)
+}
+
 spec fn Workload.has_applied(self, operation: Operation, before: Workload) -> Bool {
   @live_count()
       == before.live_count() + Int(operation.kind is :insert) - Int(operation.kind is :delete)
@@ -196,10 +225,13 @@ spec fn Workload.has_counted(self, operation: Operation, before: Workload) -> Bo
 }
 
 spec fn Tally.is_one_more(self, operation: Operation, before: Tally) -> Bool {
-  @emitted.total() == before.emitted.total() + 1 and every kind: Kind {
-    @emitted.get(kind) == before.emitted.get(kind) + Int(operation.kind == kind)
-      and @replaced.get(kind) == before.replaced.get(kind) + Int(operation.replaces == kind)
-  }
+  @emitted.total() == before.emitted.total() + 1
+    and @repeats == before.repeats + Int(operation.repeated is :at_distance(_))
+    and @repeats_not_found == before.repeats_not_found + Int(operation.repeated is :not_found)
+    and every kind: Kind {
+      @emitted.get(kind) == before.emitted.get(kind) + Int(operation.kind == kind)
+        and @replaced.get(kind) == before.replaced.get(kind) + Int(operation.replaces == kind)
+    }
 }
 
 // While a phase has operations left, so does the whole plan.

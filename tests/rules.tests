@@ -80,6 +80,16 @@ test "a plain store accepts every operation, and the tallies match the stream" (
         expect touched.find_last_where(key => key == operation.key) == touched.size - distance
       }
 
+      // With only one distance to try, a repeat that's possible is always found.
+      if operation.repeated is :not_found
+          and phase.repeat is some(repeat)
+          and repeat.nearest == repeat.farthest {
+        then = touched.size - repeat.nearest
+        if then >= 0 and touched[then] is some(key) {
+          expect not store.has(key) or touched[then + 1..].has(key)
+        }
+      }
+
       touched.push(if operation.kind is :read_miss | :delete_miss { none } else { operation.key })
       emitted.push(operation.kind)
       expect workload.live_count() == store.size

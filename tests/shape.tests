@@ -139,3 +139,10 @@ test "a repeat that no key fits is drawn by popularity, and counted" {
 
   expect workload.tallies[0].repeats == 0 and workload.tallies[0].repeats_not_found == 6
 }
+
+test "a repeat reaches its farthest distance, though other phases repeat nearer or not at all" {
+  loading = Phase { ..reading, operations: 3000, mix: Mix { inserts: 1 } }
+  near = Phase { ..hottest_only, operations: 1, repeat: Repeat { chance: 1.0, farthest: 1 } }
+  far = Phase { ..near, repeat: Repeat { chance: 1.0, nearest: 2900, farthest: 2900 } }
+  expect keys_of(Plan { phases: [loading, near, far, near] })[3000..] == [2999, 101, 101]
+}
