@@ -1,5 +1,5 @@
 // Laws about whole streams. This file is only here for its proofs, and users can't import it.
-import ./workloads { Kind, Operation, Plan, Workload }
+import ./workloads { Kind, Operation, Plan, Trace, Workload }
 
 // Whether a store holds a key after a stream. It knows nothing of how the package tracks keys.
 spec fn holds(initial_keys: Int, stream: [Operation], key: Int) -> Bool {
@@ -111,4 +111,19 @@ pub fn repeats_are_exact(plan: Plan, seed: Int) -> List<Operation> {
     prove is_true_repeat(plan, stream, operation)
     stream.push(operation)
   }
+}
+
+// Whatever a log holds, it can be measured, and the plan that it suggests is accepted.
+pub fn any_trace_can_be_imitated(events: [(Kind, Text)], seed: Int) -> Workload {
+  claim never panics
+  claim succeeds and result.plan.phases.size == 1 and result.remaining(0) == events.size
+
+  var log = Trace<Text>()
+  for at, (kind, key) in events {
+    invariant log.counts.total() == at
+
+    log.record(kind, key)
+  }
+
+  Workload(log.suggest(), seed)
 }

@@ -16,6 +16,10 @@ const noise_matches = 100.0
 // Returns none if the hot keys don't change. `draw_shares` has each operation's chance of being a
 // draw, supposing that there's no drift.
 pub fn period(touches: [Touch?], draw_shares: [F64], keys: Size) -> Size? {
+  proved require draw_shares.size == touches.size and touch.has_keys_below(touches, keys)
+  claim never panics
+  claim if result is some(length) { length >= 4 }
+
   length = strong_period(touches, keys) else try weak_period(touches, draw_shares, keys)
 
   // The trace's ends cut off matches just as moves do, so a steady trace looks like one period.
@@ -28,6 +32,8 @@ pub fn is_clearly_shorter(estimate: Size, length: F64) -> Bool { F64(estimate) <
 // Finds drift that's too strong for repeats to explain. If a share p of accesses are repeats, they
 // give each access only p / (1 - p) extra matches, and this asks for more than twice that.
 fn strong_period(touches: [Touch?], keys: Size) -> Size? {
+  proved require touch.has_keys_below(touches, keys)
+
   weights = touch.access_weights(touches)
   accesses = weights.sum()
   find_period(touches, weights, keys, lag => {
@@ -40,6 +46,8 @@ fn strong_period(touches: [Touch?], keys: Size) -> Size? {
 // from its draws, and leave each draw with up to p extra matches, so this asks for a little more.
 // It can miss strong drift, which is taken out along with the repeats.
 fn weak_period(touches: [Touch?], draw_shares: [F64], keys: Size) -> Size? {
+  proved require draw_shares.size == touches.size and touch.has_keys_below(touches, keys)
+
   draws = draw_shares.sum()
   share = 1.0 - draws / touch.access_weights(touches).sum()
   find_period(touches, draw_shares, keys, _ => draws * (share + 0.1))
@@ -47,6 +55,8 @@ fn weak_period(touches: [Touch?], draw_shares: [F64], keys: Size) -> Size? {
 
 // `allowance` gives the extra matches up to a lag that might not be due to drift.
 fn find_period(touches: [Touch?], weights: [F64], keys: Size, allowance: fn(Int) -> F64) -> Size? {
+  proved require weights.size == touches.size and touch.has_keys_below(touches, keys)
+
   // Band b has the lags from 2^b up to twice that.
   var rates = List<F64>(), matches = 0.0
   for band in 0..u64(touches.size).bit_width() {
@@ -63,7 +73,7 @@ fn find_period(touches: [Touch?], weights: [F64], keys: Size, allowance: fn(Int)
     if extra_matches > noise_matches + allowance(2 * lag) {
       earlier_lag = 0.75 * F64(lag)  // The middle of the band before.
       half_life = earlier_lag * ((earlier_ratio - 0.5) / (earlier_ratio - ratio)).exp2()
-      return Size((2.0 * half_life).to_int() else panic("it's between two bands"))
+      return (2.0 * half_life).to_int_clamped(3 * lag / 2, 3 * lag)  // Twice each band's middle.
     }
   }
 
@@ -72,6 +82,9 @@ fn find_period(touches: [Touch?], weights: [F64], keys: Size, allowance: fn(Int)
 
 // The mean number of matches at each lag from `lag` up to twice that.
 fn matches_per_lag(touches: [Touch?], weights: [F64], keys: Size, lag: Size) -> F64 {
+  proved require weights.size == touches.size and touch.has_keys_below(touches, keys)
+  claim never panics
+
   var window = List.filled(keys, 0.0), matches = 0.0
   for now in lag..touches.size {
     entering = now - lag

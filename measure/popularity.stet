@@ -9,6 +9,10 @@ const steepest_skew = 64.0
 
 // How often each key was drawn.
 pub fn draws_by_key(touches: [Touch?], shares: [F64], keys: Size) -> List<F64> {
+  proved require shares.size == touches.size and touch.has_keys_below(touches, keys)
+  claim never panics
+  claim result.size == keys
+
   var draws = List.filled(keys, 0.0)
   for at, entry in touches {
     if entry is some(touch) { draws[touch.key] += shares[at] }
@@ -36,6 +40,9 @@ fn collision_chance(touches: [Touch?], shares: [F64]) -> F64? {
 // Drift makes a whole trace look flatter than any part of it, so this takes the median over
 // stretches that are too short for much drift.
 pub fn typical_collision_chance(touches: [Touch?], shares: [F64], stretch: Size) -> F64? {
+  proved require shares.size == touches.size and stretch >= 1
+  claim never panics
+
   var chances = List<F64>()
   for start in 0..touches.size by stretch {
     end = min(start + stretch, touches.size)
@@ -58,10 +65,15 @@ pub fn undrawn_keys(draws: [F64]) -> F64 {
 
 // The skew at which draws from this many keys collide with this chance.
 pub fn skew_for(collision: F64, keys: Int) -> F64 {
+  claim never panics
+  claim result.is_finite() and result >= 0.0
+
   if keys <= 1 { return 0.0 }
 
   var low = 0.0, high = steepest_skew
   for _ in 0..30 {
+    invariant 0.0 <= low <= steepest_skew and 0.0 <= high <= steepest_skew
+
     skew = (low + high) / 2.0
     chance = total_weight(keys, 2.0 * skew) / total_weight(keys, skew).powi(2)
     if chance < collision { low = skew } else { high = skew }

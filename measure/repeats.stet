@@ -9,8 +9,12 @@ import ./touch { Touch }
 
 const rounds = 30
 
-// Distances are grouped into bands that each have one repeat rate.
-const bands_per_doubling = 4.0
+// Distances are grouped into bands that each have one repeat rate. Each doubling has four, which
+// start at 1 and at these multiples of its first distance.
+const band_starts = [0.25, 0.5, 0.75].map(power => power.exp2())
+const bands = 4 * 64
+
+type Band = Int where 0 <= it < bands
 
 // A band has repeats only if it has this many accesses, and this many times what draws explain.
 const least_accesses = 10
@@ -20,17 +24,23 @@ const least_excess = 2.0
 const noise = 0.01
 
 // An access that may be a repeat. A cell is a key during one steady stretch of the trace.
-type Candidate { at: Size, cell: Size, band: Size }
+type Candidate { at: Size, cell: Size, band: Band }
 
 // Returns the probability that each operation was a draw by popularity. A key's draw rate is taken
 // to be constant for `stretch` operations at a time.
 pub fn draw_shares(touches: [Touch?], stretch: Size) -> List<F64> {
+  proved require stretch >= 1 and touch.has_distances_inside(touches)
+  claim never panics
+  claim result.size == touches.size
+
   (candidates, accesses) = find_candidates(touches, stretch)
   waits = waits_by_band(touches)
   var rates = first_repeat_rates(candidates, accesses, waits, stretch), draws = accesses
   var shares = touch.access_weights(touches)
   for _ in 0..rounds {
-    var repeats = List.filled(waits.size, 0.0), next_draws = copy accesses
+    invariant rates.size == bands and draws.size == accesses.size
+
+    var repeats = List.filled(bands, 0.0), next_draws = copy accesses
     for Candidate { at, cell, band } in candidates {
       if rates[band] == 0.0 { continue }
       repeat_share = rates[band] / (rates[band] + draws[cell] / F64(stretch))
@@ -39,7 +49,7 @@ pub fn draw_shares(touches: [Touch?], stretch: Size) -> List<F64> {
       next_draws[cell] -= repeat_share
     }
 
-    rates = List.filled_by(waits.size, band => repeats[band] / waits[band])
+    rates = List.filled_by(bands, band => repeats[band] / waits[band])
     draws = next_draws
   }
 
@@ -48,6 +58,12 @@ pub fn draw_shares(touches: [Touch?], stretch: Size) -> List<F64> {
 
 // Describes the repeats that draw_shares found, or returns none if there are too few.
 pub fn suggest(touches: [Touch?], shares: [F64]) -> Repeat? {
+  proved require shares.size == touches.size and touch.has_distances_inside(touches)
+  claim never panics
+  claim if result is some(repeat) {
+    0.0 <= repeat.chance <= 1.0 and 1 <= repeat.nearest <= repeat.farthest
+  }
+
   var by_distance = List.filled(touches.size, 0.0), accesses = 0.0
   for at, entry in touches {
     some(Touch { is_access: true, distance, .. }) = entry else continue
@@ -56,28 +72,33 @@ pub fn suggest(touches: [Touch?], shares: [F64]) -> Repeat? {
   }
 
   repeats = by_distance.sum()
-  if repeats <= noise * accesses { return none }
-  Repeat {
-    chance: (repeats / accesses).round_to(2),
-    nearest: distance_reaching(by_distance, noise * repeats),
-    farthest: distance_reaching(by_distance, (1.0 - noise) * repeats),
-  }
-}
+  chance = repeats / accesses
+  if not (chance > noise) { return none }  // With no accesses, it's NaN.
 
-fn distance_reaching(by_distance: [F64], target: F64) -> Size {
-  var total = 0.0
-  for distance, repeats in by_distance {
-    total += repeats
-    if total >= target { return distance }
+  // The nearest and the farthest few are left out, as noise.
+  var nearest = 1, farthest = 1, nearer_repeats = 0.0
+  for distance in 1..by_distance.size {
+    if nearer_repeats >= (1.0 - noise) * repeats { break }
+    if nearer_repeats < noise * repeats { nearest = distance }
+    farthest = distance
+    nearer_repeats += by_distance[distance]
   }
 
-  panic("the target is less than the total")
+  Repeat { chance: chance.round_to(2).clamp(0.0, 1.0), nearest, farthest }
 }
 
 // Also returns the number of accesses in each cell.
 fn find_candidates(touches: [Touch?], stretch: Size) -> (List<Candidate>, List<F64>) {
+  proved require stretch >= 1 and touch.has_distances_inside(touches)
+  claim never panics
+  claim every candidate in result.0 {
+    candidate.at < touches.size and candidate.cell < result.1.size
+  }
+
   var candidates = List<Candidate>(), accesses = Map<(Int, Int), F64>()
   for at, entry in touches {
+    invariant every candidate in candidates { candidate.at < at and candidate.cell < accesses.size }
+
     some(Touch { is_access: true, key, distance }) = entry else continue
     cell = accesses.position_or_insert((key, at / stretch), 0.0)
     accesses.value_at(cell) += 1.0
@@ -91,6 +112,10 @@ fn find_candidates(touches: [Touch?], stretch: Size) -> (List<Candidate>, List<F
 
 // For each band, the total time that keys spent untouched at its distances.
 fn waits_by_band(touches: [Touch?]) -> List<F64> {
+  proved require touch.has_distances_inside(touches)
+  claim never panics
+  claim result.size == bands
+
   // Each touch starts a wait, which lasts to the end of the trace unless a later touch ends it.
   var by_length = List.filled(touches.size + 1, 0)
   for at, entry in touches {
@@ -102,10 +127,10 @@ fn waits_by_band(touches: [Touch?]) -> List<F64> {
     }
   }
 
-  var waits = List.filled(band_of(by_length.size) + 1, 0.0), at_least_as_long = 0
+  var waits = List.filled(bands, 0.0), at_least_as_long = 0.0
   for length in reverse 1..by_length.size {
-    at_least_as_long += by_length[length]
-    waits[band_of(length)] += F64(at_least_as_long)
+    at_least_as_long += F64(by_length[length])
+    waits[band_of(length)] += at_least_as_long
   }
 
   waits
@@ -119,6 +144,11 @@ fn first_repeat_rates(
   waits: [F64],
   stretch: Size,
 ) -> List<F64> {
+  proved require waits.size == bands
+    and every candidate in candidates { candidate.cell < accesses.size }
+  claim never panics
+  claim result.size == bands
+
   var counts = List.filled(waits.size, 0), expected_waits = List.filled(waits.size, 0.0)
   for Candidate { cell, band, .. } in candidates {
     counts[band] += 1
@@ -132,6 +162,10 @@ fn first_repeat_rates(
   })
 }
 
-fn band_of(distance: Size) -> Size {
-  Size((bands_per_doubling * F64(distance).log2()).to_int() else panic("a distance is at least 1"))
+fn band_of(distance: Size) -> Band {
+  require distance >= 1
+
+  doublings = u64(distance).bit_width() - 1
+  multiple = F64(distance) / F64(u64(1) << doublings)
+  4 * doublings + band_starts.count(start => start <= multiple)
 }

@@ -19,3 +19,17 @@ pub fn repeats_within(touches: [Touch?], farthest: Int) -> Int {
 pub fn access_weights(touches: [Touch?]) -> List<F64> {
   touches.map(entry => if entry?.is_access == true { 1.0 } else { 0.0 })
 }
+
+// Whether every key's number is below this one.
+pub spec fn has_keys_below(touches: [Touch?], keys: Int) -> Bool {
+  every entry in touches {
+    if entry is some(touch) { touch.key < keys }
+  }
+}
+
+// Whether every distance leads to an earlier operation.
+pub spec fn has_distances_inside(touches: [Touch?]) -> Bool {
+  every at, entry in touches {
+    if entry?.distance is some(steps) { 1 <= steps <= at }
+  }
+}

@@ -12,6 +12,9 @@ pub type Trace<K: Key + Copy + Owned> {
   keys: Map<K, KeyState>,
   touches: List<Touch?>,
 }
+  claim @counts.total() == @touches.size and @keys.size <= @touches.size
+  claim touch.has_keys_below(@touches, @keys.size) and touch.has_distances_inside(@touches)
+  claim every _, state in @keys { (state.last_touched else -1) < @touches.size }
 
 // A key is initial unless the trace first saw it being inserted.
 type KeyState { is_initial: Bool, last_touched: Size? = none }
@@ -21,6 +24,7 @@ pub fn Trace.new() -> Trace<K> { Trace { counts: Mix {}, keys: Map(), touches: [
 // Adds the trace's next operation. Its kind is believed even if it contradicts earlier ones, since
 // real stores expire keys and real logs drop lines.
 pub fn Trace.record(edit self, kind: Kind, key: K) {
+  claim never panics
   claim every other: Kind {
     @counts.get(other) == (old @counts).get(other) + Int(other == kind)
   }
@@ -44,6 +48,8 @@ pub fn Trace.distinct_keys(self) -> Size { @keys.size }
 
 // The number of reads and updates whose key was last touched at most this many operations before.
 pub fn Trace.repeats_within(self, distance: Size) -> Int {
+  claim never panics
+
   touch.repeats_within(@touches, distance)
 }
 
@@ -51,7 +57,14 @@ pub fn Trace.repeats_within(self, distance: Size) -> Int {
 // the rest are estimates. Pass initial_keys if you know it, since a trace only hints at the keys
 // that it never touched.
 pub fn Trace.suggest(self, initial_keys: Size? = none) -> Plan {
+  claim never panics
+  claim terminates
+
+  // Any trace gives a valid plan, unless the caller asks for more keys than a plan may have.
+  claim result.is_valid() == ((initial_keys else 0) + @counts.total() <= plan.key_limit)
+  claim if initial_keys is some(keys) { result.initial_keys == keys }
   claim result.phases.size == 1 and result.phases[0].mix == @counts
+  claim result.phases[0].operations == @counts.total()
 
   // Drift, repeats and skew all make keys come back sooner, so each is measured with the earlier
   // ones taken out.
@@ -81,6 +94,8 @@ pub fn Trace.suggest(self, initial_keys: Size? = none) -> Plan {
 // Hot keys also change because they're deleted. The mix does that already, so it takes a faster
 // change than that to suggest drift.
 fn Trace.drift_for(self, period: Size, live_keys: Int) -> Drift? {
+  proved require live_keys >= 1
+
   turnovers = F64(@counts.deletes) / F64(live_keys)
   if not drift.is_clearly_shorter(period, F64(@touches.size) / (1.0 + turnovers)) { return none }
 
@@ -89,6 +104,10 @@ fn Trace.drift_for(self, period: Size, live_keys: Int) -> Drift? {
 }
 
 fn Trace.estimate_initial_keys(self, shares: [F64]) -> Size {
+  proved require shares.size == @touches.size
+  claim never panics
+  claim result + @touches.size <= plan.key_limit
+
   var initial_draws = List<F64>()
   for number, count in popularity.draws_by_key(@touches, shares, @keys.size) {
     if @keys.value_at(number).is_initial { initial_draws.push(count) }
