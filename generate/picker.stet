@@ -19,11 +19,11 @@ pub type Picker {
   pub readonly history: History,
 
   // Ranks count up from this slot, and wrap around after the last one.
-  hottest_slot: Size = 0,
+  pub readonly hottest_slot: Size = 0,
 }
 
 pub fn Picker.new(phases: [Phase], seed: Int) -> Picker {
-  claim result.history.size() == 0
+  claim result.history.size() == 0 and result.hottest_slot == 0
   claim every phase in phases { (phase.repeat?.farthest else 0) <= result.history.span }
 
   farthest = phases.filter_map(phase => phase.repeat?.farthest).max() else 0

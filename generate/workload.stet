@@ -1,6 +1,6 @@
 // Turns a plan into a stream of operations.
 import ../mix { Kind, Mix }
-import ../plan { Fallback, InvalidPlan, Phase, Plan }
+import ../plan { Drift, Fallback, InvalidPlan, Phase, Plan }
 import ./picker { Picker, Repeated }
 import ./population { Population }
 
@@ -108,6 +108,8 @@ pub Workload is Iterator {
         )
     }
 
+    claim if result is some(operation) { @has_drifted(operation.phase, before) }
+
     // The mix is asked once, and the operation says what it asked for. Without this, a fallback of
     // a kind that's also in the mix could pass for an ordinary operation, and go uncounted.
     claim Picker.kind.calls.size <= 1
@@ -115,6 +117,16 @@ pub Workload is Iterator {
       any Picker.kind(_, weights) returned asked {
         weights == @plan.phases[operation.phase].mix
           and asked == (operation.replaces else operation.kind)
+      }
+    }
+
+    // A fallback's key is picked like any other, so Picker.key's claims hold of every operation.
+    claim if result is some(operation) {
+      any Picker.key(_, picked_kind, settings, live) returned picked {
+        picked_kind == operation.kind
+          and identical(settings, @plan.phases[operation.phase])
+          and identical(live, before.population)
+          and picked == (operation.key, operation.repeated)
       }
     }
 
@@ -212,6 +224,20 @@ spec fn Workload.has_applied(self, operation: Operation, before: Workload) -> Bo
         else => before.is_live(key)
       }
     }
+}
+
+// The hot spots move by a step after each period of a phase's operations, and otherwise stay put.
+spec fn Workload.has_drifted(self, phase: Int, before: Workload) -> Bool {
+  start = if before.picker.hottest_slot < @live_count() { before.picker.hottest_slot } else { 0 }
+  emitted = @tallies.get(phase)?.emitted.total() else return false
+  if @plan.phases.get(phase)?.drift is some(Drift { period, step })
+      and period > 0
+      and emitted % period == 0
+      and @live_count() > 0 {
+    @picker.hottest_slot == (start + step) % @live_count()
+  } else {
+    @picker.hottest_slot == start
+  }
 }
 
 spec fn Workload.has_counted(self, operation: Operation, before: Workload) -> Bool {

@@ -1,6 +1,6 @@
 // Checks the exact rules from a user's side.
 import workloads {
-  Drift, Fallback, InvalidPlan, Kind, Mix, Phase, Plan, Repeat, Tally, Victims, Workload,
+  Drift, Fallback, InvalidPlan, Kind, Mix, Operation, Phase, Plan, Repeat, Tally, Victims, Workload,
 }
 
 // Small numbers make a store that's often empty or full.
@@ -103,6 +103,54 @@ test "a plain store accepts every operation, and the tallies match the stream" (
   }
 
   expect workload.next() is none and workload.next() is none
+}
+
+// With so steep a skew, a draw always gives the hottest key, so a plain list can predict it.
+test "the hottest key follows a plain ring of keys, as they come, go and drift" (
+  initial: u8,
+  room: Few?,
+  spots: u8,
+  phases: List<SmallPhase>,
+  seed: Int,
+) {
+  initial_keys = Int(initial) % 20
+  capacity = room.map(extra => Size(max(initial_keys + extra, 1)))
+  hot_spots = 1 + Int(spots) % max(initial_keys, 1)
+  steep = phases.map(small => Phase { ..small.phase(), skew: 100.0 })
+
+  // The hot spots take turns, and keys that are left over come last.
+  var ring = List<Int>(), hottest = 0, unused = initial_keys
+  stretch = initial_keys / hot_spots
+  for offset in 0..stretch {
+    for spot in 0..hot_spots { ring.push(spot * stretch + offset) }
+  }
+
+  for key in ring.size..initial_keys { ring.push(key) }
+
+  var workload = Workload(Plan { initial_keys, capacity, hot_spots, phases: steep }, seed)
+  for phase in steep {
+    for emitted in 1..=phase.operations {
+      Operation { kind, key, repeated, .. } = workload.next() else panic("the stream ended early")
+      match kind {
+        :read | :update => if repeated is not :at_distance(_) { expect key == ring[hottest] }
+        :insert => {
+          expect key == unused
+          ring.push(key)
+          unused += 1
+        }
+        :delete => {
+          if phase.victims is :popular_keys { expect key == ring[hottest] }
+          _ = ring.swap_remove(ring.find(key) else panic("the key isn't live"))
+          if hottest == ring.size { hottest = 0 }
+        }
+        :read_miss | :delete_miss => expect key >= 0 and not ring.has(key)
+      }
+
+      if phase.drift is some(drift) and emitted % drift.period == 0 and not ring.is_empty() {
+        hottest = (hottest + drift.step) % ring.size
+      }
+    }
+  }
 }
 
 test "deletions that outlast the keys become the declared misses" {
