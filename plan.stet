@@ -80,8 +80,27 @@ internal fn Plan.check(self) fails InvalidPlan {
   }
 }
 
+// These say what's valid without calling the checks below, so that a slip in a check shows.
 internal spec fn Plan.is_valid(self) -> Bool {
-  @problem() is none and every phase in @phases { phase.problem() is none }
+  room = max(@initial_keys, 1)
+  (@capacity else room) >= room
+    and 1 <= @hot_spots <= room
+    and @initial_keys + @phases.sum(phase => i128(phase.operations)) <= 1 << 53
+    and every phase in @phases { phase.is_valid() }
+}
+
+spec fn Phase.is_valid(self) -> Bool {
+  (@operations == 0 or @mix.total() > 0)
+    and @skew.is_finite()
+    and @skew >= 0.0
+    and (if @repeat is some(Repeat { chance, nearest, farthest }) {
+      0.0 <= chance <= 1.0 and 1 <= nearest <= farthest
+    } else {
+      true
+    })
+    and (@drift?.period else 1) >= 1
+    and @fallback.when_empty is :insert | :read_miss | :delete_miss
+    and @fallback.when_full is not :insert
 }
 
 fn Plan.problem(self) -> Problem? {

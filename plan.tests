@@ -55,3 +55,6 @@ test "a phase with no operations needs no mix" {
 
 expect "{InvalidPlan { problem: :bad_skew, phase: 2 }}"
   == "phases[2]: skew must be finite, and 0 or more"
+
+expect Fallback {} == Fallback { when_empty: :insert, when_full: :update }
+expect "{InvalidPlan { problem: :bad_hot_spots }}" == Problem.bad_hot_spots.message
