@@ -26,11 +26,41 @@ test "a trace counts its operations, keys and repeats" {
   expect [0, 1, 2, 3, 9].map(distance => log.repeats_within(distance)) == [0, 1, 1, 2, 2]
 }
 
+test "a trace's counts agree with a search of its operations" (events: List<(Kind, u8)>) {
+  var log = Trace<u8>(), touches = List<(Kind, u8)?>(), distances = List<Int>()
+  for (kind, number) in events {
+    key = number % 4
+    log.record(kind, key)
+    last = touches.find_last_where(touch => touch?.1 == key)
+    if kind is :read | :update and last is some(then) and touches[then]?.0 != :delete {
+      distances.push(touches.size - then)
+    }
+
+    touches.push(if kind is :read_miss | :delete_miss { none } else { (kind, key) })
+  }
+
+  expect log.distinct_keys() == Set.of(touches.filter_map(touch => touch?.1)).size
+  for kind in Kind.all {
+    expect log.counts.get(kind) == events.count(event => event.0 == kind)
+  }
+
+  for farthest in 0..=events.size {
+    expect log.repeats_within(farthest) == distances.count(distance => distance <= farthest)
+  }
+}
+
 test "the skew is recovered when the number of keys is known" {
   skew = each(0.5, 0.8, 1.0, 1.5)
   keys = each(1000, 1_000_000)
   plan = trace_of(keys, Phase { ..reading, skew }).suggest(keys)
   expect plan.initial_keys == keys and plan.phases[0].skew.is_near(skew, 0.025)
+}
+
+test "the skew is recovered from a store that grows or shrinks" {
+  (keys, mix) =
+    each((10_000, Mix { reads: 1, inserts: 1 }), (30_000, Mix { updates: 1, deletes: 1 }))
+  plan = trace_of(keys, Phase { ..reading, mix, skew: 0.7 }).suggest(keys)
+  expect plan.phases[0].skew.is_near(0.7, 0.015)
 }
 
 test "keys that the trace never touched are estimated" {
@@ -45,6 +75,11 @@ test "inserted keys aren't initial ones, and keys that are only deleted are" {
   expect trace_of(0, Phase { ..reading, operations: 500, mix }).suggest().initial_keys == 0
   deleting = Phase { ..reading, operations: 500, mix: Mix { deletes: 1 } }
   expect trace_of(500, deleting).suggest().initial_keys == 500
+}
+
+test "a key that's first read or updated is an initial one" {
+  mix = each(Mix { reads: 1 }, Mix { updates: 1 })
+  expect trace_of(20, Phase { ..reading, operations: 2000, mix }).suggest().initial_keys == 20
 }
 
 test "any trace suggests a plan that runs, with its own length" (
@@ -62,6 +97,21 @@ test "drift is found, and doesn't flatten the skew" {
   phase = trace_of(100_000, drifting).suggest(100_000).phases[0]
   expect phase.drift is some(drift) and 0.75 < F64(drift.period) / F64(period) < 1.35
   expect phase.skew.is_near(1.1, 0.03)
+}
+
+test "a suggested drift replaces the hot keys" {
+  drifting = Phase { ..reading, skew: 1.1, drift: Drift { period: 8000, step: 1000 } }
+  phase = trace_of(10_000, drifting).suggest(10_000).phases[0]
+  expect phase.drift?.step == 100
+}
+
+test "chance matches in a short trace aren't drift" {
+  plan = Plan { initial_keys: 2000, phases: [Phase { ..reading, operations: 300, skew: 0.5 }] }
+  for seed in 0..100 {
+    var log = Trace<Int>()
+    for operation in Workload(plan, seed) { log.record(operation.kind, operation.key) }
+    expect log.suggest().phases[0].drift is none
+  }
 }
 
 test "a steady trace has no drift, and its hot keys aren't repeats" {
