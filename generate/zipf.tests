@@ -41,3 +41,16 @@ test "a draw doesn't depend on the numbers of ranks before it" (sizes: List<u8>,
     expect used.draw(edit rng, 1 + Int(size)) == fresh.draw(edit same_rng, 1 + Int(size))
   }
 }
+
+// That the loop ends isn't proved, so this looks for settings at which it would hardly ever accept.
+test "draws seldom have to retry, at any skew and number of ranks" (fraction: u8, seed: Int) {
+  scale = each(5e-324, 1e-16, 0.01, 1.0, 8.0, 60.0, 2000.0, 1e300)
+  skew = each(scale * (0.5 + F64(fraction) / 256.0), 1.0 + scale, (1.0 - scale).abs())
+  ranks = each(1, 2, 3, 1000, 1 << 32, (1 << 53) - 1, 1 << 53)
+  var zipf = Zipf(skew), rng = random.new(seed), counter = random.new(seed)
+  for _ in 0..50 { _ = zipf.draw(edit rng, ranks) }
+
+  // Each try uses one random number.
+  following = rng.next()
+  expect List.filled_by(100, _ => counter.next()).has(following)
+}

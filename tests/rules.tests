@@ -183,7 +183,8 @@ test "reads of an empty store are counted, though the mix has their fallback too
 
 test "misses name both deleted keys and keys that never existed" {
   halving = Phase { operations: 500, mix: Mix { deletes: 1 }, skew: 0.0 }
-  missing = Phase { operations: 1000, mix: Mix { read_misses: 1 }, skew: 0.0 }
+  mix = each(Mix { read_misses: 1 }, Mix { delete_misses: 1 })
+  missing = Phase { operations: 1000, mix, skew: 0.0 }
   stream = Workload(Plan { initial_keys: 1000, phases: [halving, missing] }).list()
   expect 450 < stream[500..].count(operation => operation.key < 1000) < 550
 }

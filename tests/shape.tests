@@ -107,6 +107,24 @@ test "deletions aim at popular keys only if they're asked to" {
   expect keys_of(Plan { initial_keys: 1000, phases: [aiming] }) == [0, 999, 998]
 }
 
+test "by default, a deletion is as likely to take one live key as another" {
+  plan = Plan {
+    initial_keys: 4,
+    phases: [Phase { ..reading, operations: 2, mix: Mix { deletes: 1 } }],
+  }
+
+  pairs = List.filled_by(6000, seed => Workload(plan, seed).map(operation => operation.key))
+  expect Set.of(pairs).size == 12
+  for pair in Set.of(pairs) { expect 420 < pairs.count(other => other == pair) < 580 }
+}
+
+test "repeats are found from the start, though their farthest is beyond it" {
+  loading = Phase { ..reading, operations: 1, mix: Mix { inserts: 1 } }
+  distant = Phase { ..hottest_only, repeat: Repeat { chance: 1.0, farthest: 1 << 56 } }
+  stream = Workload(Plan { initial_keys: 10, phases: [loading, distant] }).list()
+  expect stream[1..].all(operation => operation.key == 10 and operation.repeated == :at_distance(1))
+}
+
 test "repeats get their share, cover their distances, and are counted" {
   chance = each(0.1, 0.5, 0.9)
   mix = each(Mix { reads: 1 }, Mix { updates: 1 })
