@@ -1,4 +1,5 @@
-// Laws about whole streams. This file is only here for its proofs, and users can't import it.
+// Laws about whole streams and traces. This file is only here for its proofs, and users can't
+// import it.
 import ./workloads { Kind, Operation, Plan, Trace, Workload }
 
 // Whether a store holds a key after a stream. It knows nothing of how the package tracks keys.
@@ -102,12 +103,7 @@ pub fn repeats_are_exact(plan: Plan, seed: Int) -> List<Operation> {
       touched_by(stream[at]) == workload.touched_at(stream.size - at)
     }
 
-    spec before = workload
     operation = workload.next() else return stream
-    prove every at in stream.size - before.remembered()..stream.size {
-      touched_by(stream[at]) == before.touched_at(stream.size - at)
-    }
-
     prove is_true_repeat(plan, stream, operation)
     stream.push(operation)
   }

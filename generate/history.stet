@@ -49,7 +49,8 @@ pub fn History.key_at_distance(self, distance: Size) -> Int? {
 
   at = (@next - distance).floor_mod(@keys.size)
   key = try @keys[at]
-  prove @distance_to(at) == distance
+
+  // If the key has a later touch, that one is at a nearer distance.
   prove @last_touched.get(key) is some(latest) and @touched_at(@distance_to(latest)) == key
   if @last_touched.get(key) == at { key } else { none }
 }

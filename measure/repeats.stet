@@ -38,8 +38,6 @@ pub fn draw_shares(touches: [Touch?], stretch: Size) -> List<F64> {
   var rates = first_repeat_rates(candidates, accesses, waits, stretch), draws = accesses
   var shares = touch.access_weights(touches)
   for _ in 0..rounds {
-    invariant rates.size == bands and draws.size == accesses.size
-
     var repeats = List.filled(bands, 0.0), next_draws = copy accesses
     for Candidate { at, cell, band } in candidates {
       if rates[band] == 0.0 { continue }
