@@ -12,6 +12,7 @@
 5. The stream has the mix, the skew, the drift and the repeat distances that I asked for.
 6. The same plan and seed give me the same stream, in this version and in later ones.
 7. Starting with a trillion keys costs me no more memory or time than starting with ten.
+8. Whatever my trace holds, measuring it never crashes, and the plan that it suggests runs, unless I give it more initial keys than a plan may have.
 
 ## Other rules
 - A write is an update of a live key or an insertion of a new one.

@@ -72,11 +72,31 @@ The estimates are a starting point, and have these limits:
 
 ## What's proved, and what's tested
 
-These are proved for every valid plan and every seed ([proved.stet](proved.stet), [generate/workload.stet](generate/workload.stet)):
+These are proved for every valid plan and every seed ([proved.stet](proved.stet), [generate/](generate)):
 - Reads, updates and deletions name live keys. Misses and insertions name keys that aren't live.
 - Phases come in order, and each has emitted exactly its stated number of operations when the stream ends.
-- Every operation is of a kind in its phase's mix, or is the declared fallback for one that was impossible. Each replacement is counted.
+- Every operation is of the kind that was drawn from its phase's mix, or is the declared fallback because that kind was impossible. Each replacement is marked and counted, even if the mix has the fallback's kind too.
+- An operation that's marked as a repeat names a key that was last touched at exactly its distance, which is from `nearest` to `farthest`. The tallies count those, and the ones marked `not_found`. That the search finds repeats at all is only tested.
+- Every other read or update, and a deletion of `:popular_keys`, takes its rank from the Zipf sampler, which is given the phase's skew and the current number of live keys. That the sampler follows Zipf's law is only tested.
+- The hottest place in the ring of ranks moves by `step` after each `period` of a phase. It otherwise stays put, unless deletions remove that place. Which keys fill the ring's places is only tested.
 - The live keys never exceed the capacity.
 - `next` never panics. That it returns isn't proved, since a Zipf draw retries at random until it's accepted.
 
-These are only tested: the shares of the mix and of the ranks, hot spots and their drift, repeat distances and their tallies, that a seed repeats its stream, which settings are refused, the use of memory, and what a trace measures and suggests. The estimates are tested on generated and hand-made traces, and not yet on one from a real system. The measuring code's indexes are checked at run time.
+These are proved for every plan:
+- `Workload(…)` refuses exactly the plans that break `Plan.is_valid` in [plan.stet](plan.stet). Which problem it reports is only tested.
+- The work and memory that it takes to start have a bound that depends only on the number of phases, in Stet's model of costs.
+
+These are proved for every trace of Text or Int keys ([measure/trace.stet](measure/trace.stet)). Other types of key run the same code, but aren't covered by these proofs:
+- `record`, `repeats_within` and `suggest` never panic, and `suggest` always returns.
+- `counts` is exact, and the suggested plan has one phase, with the trace's own length and mix.
+- `Workload(…)` accepts that plan, unless the `initial_keys` that you passed and the trace's length add up to more than 2^53. This says nothing of how good the estimates are, since the code keeps each one within its range.
+
+The proofs assume that memory doesn't run out, and rely on the claims of Stet's own libraries.
+
+These are only tested:
+- The shares of the mix, the ranks, the repeats and their distances, and which keys misses and other deletions pick.
+- Where the hot spots start, and that an insertion takes the next unused number.
+- That a plan and seed give the same stream as in earlier versions. [tests/pinned.tests](tests/pinned.tests) pins a sample of streams.
+- The memory that a stream uses once it has started.
+- `distinct_keys()` and `repeats_within(n)`, against a plain search.
+- The estimates, on generated and hand-made traces, and not yet on one from a real system.
