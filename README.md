@@ -84,7 +84,7 @@ These are proved for every valid plan and every seed ([proved.stet](proved.stet)
 
 These are proved for every plan:
 - `Workload(…)` refuses exactly the plans that break `Plan.is_valid` in [plan.stet](plan.stet). Which problem it reports is only tested.
-- The work and memory that it takes to start have a bound that depends only on the number of phases, in Stet's model of costs.
+- Setting up the live keys and the record of recent touches allocates no memory, however many keys or however far the repeats.
 
 These are proved for every trace of Text or Int keys ([measure/trace.stet](measure/trace.stet)). Other types of key run the same code, but aren't covered by these proofs:
 - `record`, `repeats_within` and `suggest` never panic, and `suggest` always returns.
@@ -97,6 +97,6 @@ These are only tested:
 - The shares of the mix, the ranks, the repeats and their distances, and which keys misses and other deletions pick.
 - Where the hot spots start, and that an insertion takes the next unused number.
 - That a plan and seed give the same stream as in earlier versions. [tests/pinned.tests](tests/pinned.tests) pins a sample of streams.
-- The memory that a stream uses once it has started.
+- That streams over about 2^53 keys run as smaller ones do, and the memory that a stream uses after it starts.
 - `distinct_keys()` and `repeats_within(n)`, against a plain search.
 - The estimates, on generated and hand-made traces, and not yet on one from a real system.

@@ -16,6 +16,7 @@ pub type History {
   }
 
 pub fn History.new(span: Size) -> History {
+  claim never allocates
   claim result.size() == 0
 
   History { span }

@@ -22,6 +22,7 @@ pub type Population {
 
 pub fn Population.new(size: Size, hot_spots: Size = 1) -> Population {
   require hot_spots >= 1
+  claim never allocates
   claim result.size == size and result.next_key == size
   claim every key: Int { result.has(key) == (0 <= key < size) }
 

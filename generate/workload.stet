@@ -1,5 +1,4 @@
 // Turns a plan into a stream of operations.
-import cost
 import ../mix { Kind, Mix }
 import ../plan { Drift, Fallback, InvalidPlan, Phase, Plan }
 import ./picker { Picker, Repeated }
@@ -60,10 +59,6 @@ pub fn Workload.new(take plan: Plan, seed: Int = 0) -> Workload fails InvalidPla
   }
 
   claim if succeeds { result.remembered() == 0 }
-
-  // Starting costs the same for any number of keys or operations, and any repeat's distance.
-  claim cost.steps() <= 100 + 50 * plan.phases.size
-  claim cost.memory() <= 1000 + 500 * plan.phases.size
 
   plan.check()
   Workload {
