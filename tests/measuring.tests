@@ -176,3 +176,10 @@ test "more initial keys than a plan may have are refused by the workload" {
   expect plan.phases[0].drift is not none
   expect Workload(plan) fails InvalidPlan { problem: :too_many_keys, .. }
 }
+
+test "sessions of 300 reads aren't imitated by reading one key forever" {
+  var log = Trace<Int>()
+  for step in 0..30_000 { log.record(:read, step / 300) }
+  plan = log.suggest()
+  expect 70 < trace_of(plan.initial_keys, plan.phases[0]).distinct_keys() < 130
+}
