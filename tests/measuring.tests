@@ -183,3 +183,17 @@ test "sessions of 300 reads aren't imitated by reading one key forever" {
   plan = log.suggest()
   expect 70 < trace_of(plan.initial_keys, plan.phases[0]).distinct_keys() < 130
 }
+
+type SessionLength = Int where 2 <= it <= 600
+
+// Only the accesses that aren't repeats bring in other keys, so they decide a cache's misses.
+test "a suggestion starts as many sessions as the trace did, however long they are" (
+  length: SessionLength,
+  users: u8,
+) {
+  at_once = 1 + Int(users) % 3
+  var log = Trace<(Int, Int)>()
+  for step in 0..24 * length { log.record(:read, (step % at_once, step / at_once / length)) }
+  phase = log.suggest().phases[0]
+  expect (F64(phase.operations) * (1.0 - (phase.repeat?.chance else 0.0))).is_near(24.0, 3.0)
+}
