@@ -82,7 +82,14 @@ pub fn suggest(touches: [Touch?], shares: [F64]) -> Repeat? {
     nearer_repeats += by_distance[distance]
   }
 
-  Repeat { chance: chance.round_to(2).clamp(0.0, 1.0), nearest, farthest }
+  Repeat { chance: round_chance(chance).clamp(0.0, 1.0), nearest, farthest }
+}
+
+// Keeps two significant digits of the share that isn't repeats, since only that share brings in
+// other keys. A chance of 0.99 brings in ten times as many as 0.999, and 1 may bring in none.
+fn round_chance(chance: F64) -> F64 {
+  places = (2.0 - (1.0 - chance).log10()).to_int_clamped(2, 15)
+  chance.round_to(places)
 }
 
 // Also returns the number of accesses in each cell.
