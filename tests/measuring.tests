@@ -197,3 +197,18 @@ test "a suggestion starts as many sessions as the trace did, however long they a
   phase = log.suggest().phases[0]
   expect (F64(phase.operations) * (1.0 - (phase.repeat?.chance else 0.0))).is_near(24.0, 3.0)
 }
+
+test "one insertion doesn't turn a loop over 1,500 keys into a skewed million" {
+  var log = Trace<Int>()
+  for step in 0..30_000 { log.record(:read, step % 1500) }
+  log.record(:insert, 1500)
+  plan = log.suggest()
+  expect plan.initial_keys == 1500
+  expect plan.phases[0].skew == 0.0
+}
+
+test "misses at its end don't hide the keys that a trace never touched" {
+  var log = trace_of(100_000, Phase { ..reading, skew: 0.0 })
+  for _ in 0..reading.operations { log.record(:read_miss, -1) }
+  expect 95_000 < log.suggest().initial_keys < 105_000
+}
