@@ -212,3 +212,42 @@ test "misses at its end don't hide the keys that a trace never touched" {
   for _ in 0..reading.operations { log.record(:read_miss, -1) }
   expect 95_000 < log.suggest().initial_keys < 105_000
 }
+
+type LoopLength = Int where 40 <= it <= 200
+
+// A few keys that are seen once may stand for some more, but for no more in a longer loop.
+test "a loop has its own keys, whatever stray operations join it and wherever it stops" (
+  length: LoopLength,
+  extra_steps: u8,
+  strays: [(Kind, u8)?; 2],
+) {
+  steps = 3 * length / 2 + 4 * Int(extra_steps)
+  var log = Trace<Int>()
+  for step in 0..steps {
+    log.record(:read, step % length)
+    for index, stray in strays {
+      (kind, place) = stray else continue
+      if step == (steps - 1) * Int(place) / 255 { log.record(kind, -1 - index) }
+    }
+  }
+
+  expect length <= log.suggest().initial_keys <= length + 40
+}
+
+test "operations on other keys at a trace's ends don't change its initial keys" (
+  before: u8,
+  after: u8,
+  seed: Int,
+) {
+  kind = each(Kind.insert, :read_miss, :delete_miss)
+  plan = Plan { initial_keys: 300, phases: [Phase { ..reading, operations: 100, skew: 0.0 }] }
+  var plain = Trace<Int>(), padded = Trace<Int>()
+  for step in 0..Int(before) { padded.record(kind, 1000 + step) }
+  for operation in Workload(plan, seed) {
+    plain.record(operation.kind, operation.key)
+    padded.record(operation.kind, operation.key)
+  }
+
+  for step in 0..Int(after) { padded.record(kind, 2000 + step) }
+  expect padded.suggest().initial_keys == plain.suggest().initial_keys
+}
