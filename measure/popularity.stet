@@ -57,10 +57,29 @@ pub fn typical_collision_chance(touches: [Touch?], shares: [F64], stretch: Size)
 
 // The number of keys that were never drawn, judging by those that were drawn only once or twice.
 // This is Chao's estimate, which is right for equally popular keys, and low for skewed ones.
-pub fn undrawn_keys(draws: [F64]) -> F64 {
+// `discoveries` says which of the trace's accesses met one of these keys for the first time.
+pub fn undrawn_keys(draws: [F64], discoveries: [Bool]) -> F64 {
   once = F64(draws.count(count => count.round() == 1.0))
   twice = F64(draws.count(count => count.round() == 2.0))
-  once * (once - 1.0) / (2.0 * (twice + 1.0))
+
+  // A loop draws each key once and then repeats it, which looks like a sample of a huge store. But
+  // such a sample would go on meeting new keys to its end.
+  min(chao_estimate(once, twice), chao_estimate(discoveries_at_final_pace(discoveries), 0.0))
+}
+
+fn chao_estimate(once: F64, twice: F64) -> F64 { once * (once - 1.0) / (2.0 * (twice + 1.0)) }
+
+// How many keys the trace would have met at its slowest pace from any discovery to its end.
+fn discoveries_at_final_pace(discoveries: [Bool]) -> F64 {
+  accesses = F64(discoveries.size)
+  var fewest = accesses, found = 0.0
+  for at, is_discovery in reverse discoveries {
+    if not is_discovery { continue }
+    found += 1.0
+    fewest = min(fewest, found * accesses / F64(discoveries.size - at))
+  }
+
+  fewest.floor()
 }
 
 // The skew at which draws from this many keys collide with this chance.

@@ -5,6 +5,10 @@ test "the skew is found from its exact collision chance" {
   expect skew_for(weights.sum(weight => (weight / total).powi(2)), weights.size) == skew
 }
 
-expect undrawn_keys([]) == 0.0
-expect undrawn_keys([5.0, 3.0, 9.0]) == 0.0
-expect undrawn_keys([1.0, 1.0, 1.0, 1.0, 2.0]) == 3.0
+expect undrawn_keys([], []) == 0.0
+expect undrawn_keys([5.0, 3.0, 9.0], List.filled_by(17, at => at is 0 | 5 | 8)) == 0.0
+expect undrawn_keys([1.0, 1.0, 1.0, 1.0, 2.0], [true, false, true, true, true, true]) == 3.0
+
+// Four keys that are each repeated at once, and then four that are repeated in a loop.
+expect undrawn_keys([1.0; 4], List.filled_by(8, at => at % 2 == 0)) == 6.0
+expect undrawn_keys([1.0; 4], List.filled_by(8, at => at < 4)) == 0.0

@@ -113,15 +113,26 @@ fn Trace.estimate_initial_keys(self, shares: [F64]) -> Size {
     if @keys.value_at(number).is_initial { initial_draws.push(count) }
   }
 
-  // A trace that meets no new key in its second half has shown all that it uses, even if it only
-  // drew each one once and then looped.
-  if @touches[..@touches.size / 2].any(entry => entry?.key == @keys.size - 1) {
-    return initial_draws.size
-  }
-
   drawn = initial_draws.count(count => count > 0.0)
-  estimate = F64(drawn) + popularity.undrawn_keys(initial_draws)
+  estimate = F64(drawn) + popularity.undrawn_keys(initial_draws, @discoveries())
 
   // Deletions can reveal more keys than that, and a long scan can imply more than a plan may have.
   estimate.to_int_clamped(initial_draws.size, plan.key_limit - @touches.size)
+}
+
+// For each access, whether it's the trace's first sight of an initial key.
+fn Trace.discoveries(self) -> List<Bool> {
+  claim never panics
+
+  var discoveries = List<Bool>(), keys_seen = 0
+  for entry in @touches {
+    Touch { key, is_access, .. } = entry else continue
+    if is_access {
+      discoveries.push(key == keys_seen and @keys.value_at(key).is_initial)
+    }
+
+    keys_seen = max(keys_seen, key + 1)
+  }
+
+  discoveries
 }
