@@ -164,3 +164,9 @@ test "a repeat reaches its farthest distance, though other phases repeat nearer 
   far = Phase { ..near, repeat: Repeat { chance: 1.0, nearest: 2900, farthest: 2900 } }
   expect keys_of(Plan { phases: [loading, near, far, near] })[3000..] == [2999, 101, 101]
 }
+
+test "the colder half of 2^52 keys gets its share of a mild skew" {
+  keys = keys_of(Plan { initial_keys: 1 << 52, phases: [Phase { ..reading, skew: 0.1 }] })
+  share = F64(keys.count(key => key >= 1 << 51)) / 20_000.0
+  expect share.is_near(1.0 - 0.5.pow(0.9), 0.012)
+}
