@@ -27,6 +27,33 @@ test "the hottest hundredth of a trillion ranks gets its share" {
   expect (F64(hot) / 40_000.0).is_near(share, 0.006)
 }
 
+// The sum of rank^-skew for 50 ranks or more, by the trapezoid rule after the first 50.
+fn summed_weights(ranks: Int, skew: F64) -> F64 {
+  last = F64(ranks)
+  power = 1.0 - skew
+  curve = if skew == 1.0 { (last / 50.0).ln() } else { (last.pow(power) - 50.0.pow(power)) / power }
+  first = List.filled_by(50, i => F64(i + 1).pow(-skew)).sum()
+  first + curve + (last.pow(-skew) - 50.0.pow(-skew)) / 2.0
+}
+
+test "the hotter ranks get their share, at any skew and every size that a plan allows" (
+  fraction: u8,
+  seed: Int,
+) {
+  skew = F64(fraction) / 128.0
+  draws = 10_000
+  var zipf = Zipf(skew), rng = random.new(seed)
+  for bits in [12, 24, 36, 44, 48, 51, 52, 53] {
+    ranks = rng.between(1 << (bits - 1), 1 << bits)
+    drawn = List.filled_by(draws, _ => zipf.draw(edit rng, ranks))
+    for hotter in [ranks / 2, ranks / 16] {
+      share = F64(drawn.count(rank => rank <= hotter)) / F64(draws)
+      expected = summed_weights(hotter, skew) / summed_weights(ranks, skew)
+      expect share.is_near(expected, 0.03)  // Six standard deviations, at the least.
+    }
+  }
+}
+
 test "an enormous skew always draws the first rank" {
   var zipf = Zipf(each(60.0, 1e6, F64.max_value())), rng = random.new(3)
   ranks = each(1, 2, 1 << 53)

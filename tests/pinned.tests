@@ -36,10 +36,10 @@ test "each seed's stream is as it was" {
 
 test "each skew's stream is as it was, over few keys and many" {
   skews = [0.0, 0.5, 0.99, 1.0, 2.5].map(skew => Phase { ..reading, skew })
-  expect [10, 1_000_000, 1 << 52].map(keys => fingerprint(Plan {
+  expect [10, 1_000_000, 1 << 44, 1 << 52].map(keys => fingerprint(Plan {
     initial_keys: keys,
     phases: skews,
-  })) == ["95044b0c", "659622eb", "3b93a852"]
+  })) == ["95044b0c", "659622eb", "ea6ac925", "3b93a852"]
 }
 
 test "a stream that fills and empties its store is as it was" {
