@@ -96,7 +96,7 @@ The proofs assume that memory doesn't run out, and rely on the claims of Stet's 
 These are only tested:
 - The shares of the mix, the ranks, the repeats and their distances, and which keys misses and other deletions pick.
 - Where the hot spots start, and that an insertion takes the next unused number.
-- That a plan and seed give the same stream as in earlier versions. [tests/pinned.tests](tests/pinned.tests) pins a sample of streams.
+- That a plan and seed give the same stream as in earlier versions. [tests/pinned.tests](tests/pinned.tests) pins a sample of streams. Skewed streams over more than 2^44 live keys differ from those of versions before 2027-01-08.
 - That streams over about 2^53 keys run as smaller ones do, and the memory that a stream uses after it starts.
 - `distinct_keys()` and `repeats_within(n)`, against a plain search.
 - The estimates, on generated and hand-made traces, and not yet on one from a real system.

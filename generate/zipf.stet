@@ -5,6 +5,10 @@
 // pick a point in the whole area, and draw again if it falls in a rank's surplus.
 import random { Rng }
 
+// Above this rank, a surplus is far smaller than the area's rounding error, so a test for it could
+// only throw away good draws. A lower limit would change the streams of smaller stores.
+const last_tested_rank = 1 << 44
+
 pub type Zipf {
   pub readonly skew: F64,
 
@@ -51,7 +55,7 @@ pub fn Zipf.draw(edit self, edit rng: Rng, ranks: Int) -> Int {
     area = @first_rank_end + past_first_rank
     point = point_with_area(area, @skew)
     rank = point.round().to_int(1, ranks) else continue  // Rounding can overshoot the last rank.
-    if F64(rank) - point <= @safe_margin { return rank }
+    if rank > last_tested_rank or F64(rank) - point <= @safe_margin { return rank }
     if area >= area_to(F64(rank) + 0.5, @skew) - weight(rank, @skew) { return rank }
   }
 }

@@ -39,7 +39,7 @@ test "each skew's stream is as it was, over few keys and many" {
   expect [10, 1_000_000, 1 << 44, 1 << 52].map(keys => fingerprint(Plan {
     initial_keys: keys,
     phases: skews,
-  })) == ["95044b0c", "659622eb", "ea6ac925", "3b93a852"]
+  })) == ["95044b0c", "659622eb", "ea6ac925", "cf7445d0"]
 }
 
 test "a stream that fills and empties its store is as it was" {
