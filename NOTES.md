@@ -3,6 +3,11 @@
 ## Open questions
 - Should deletions follow popularity? If they do, a hot key is deleted after a few touches, and no key stays popular. So by default they pick any live key, and a phase can ask for popular ones.
 - May an insertion bring back a deleted key? SPEC.md only rules out live ones. Here it never does.
+- Should a hot spot survive the deletion of other keys? Ranks belong to places in a ring, which shrinks from its end. So a hot spot that has drifted near that end breaks up, and then jumps to the ring's start, even in a phase with no drift. The alternative is to add and remove places at the coldest rank.
+- Should a repeat always be found if some key fits? It gives up after 32 tries, so with 100 keys and a `farthest` of 10,000, about 70% are counted as not found. The alternative is an index of the keys that fit, which costs time on every operation.
+- Should misses have a range of their own? They're spread over about as many keys as have ever been live, so on a store that has never held a key, every miss names key 0.
+
+Another answer to any of these would change existing streams, against rule 6, unless it came as a new setting.
 
 ## Rules that must always hold
 1. A read, an update or a deletion names a key that my store holds, unless it's marked as a miss. A miss names a key that my store doesn't hold.

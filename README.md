@@ -32,7 +32,7 @@ Keys are Ints. Load keys 0 to `initial_keys - 1` into your store first, or start
 |-|-|-|
 | `Plan.initial_keys` | How many keys are live at the start | 0 |
 | `Plan.capacity` | The most that may be live at once | No limit |
-| `Plan.hot_spots` | The popular keys form this many runs of neighbors, evenly spaced among the initial keys | 1 |
+| `Plan.hot_spots` | The popular keys form this many runs of neighbors, which start `initial_keys / hot_spots` apart, rounded down | 1 |
 | `Phase.operations` | Exactly how many operations the phase emits | |
 | `Phase.mix` | A weight for each kind. They needn't add up to 100 | |
 | `Phase.skew` | The key of rank r is drawn in proportion to 1 / r^skew. 0 is uniform, and about 1 is typical | |
@@ -41,7 +41,7 @@ Keys are Ints. Load keys 0 to `initial_keys - 1` into your store first, or start
 | `Phase.victims` | Deletions pick `:any_key` or `:popular_keys` | `:any_key` |
 | `Phase.fallback` | What replaces an operation that needs a key `when_empty`, and an insertion `when_full` | `:insert`, `:update` |
 
-A fallback says what it `replaces`, and a repeat gives its distance in `repeated`. `workload.tallies` counts both for each phase, along with the repeats that found no key and were drawn by popularity instead. `is_live(key)`, `live_count()` and `remaining(phase)` tell you where the stream stands.
+A fallback says what it `replaces`, and a repeat gives its distance in `repeated`. `workload.tallies` counts both for each phase, along with the repeats that found no key and were drawn by popularity instead. Look at that count if `farthest` is far more than the number of keys in use, since most repeats then find none. `is_live(key)`, `live_count()` and `remaining(phase)` tell you where the stream stands.
 
 There's no table of keys, so a trillion start as quickly as ten. Memory grows only with insertions, deletions and the farthest repeat. An operation took 50 to 250 ns in [test/scale.stet](test/scale.stet).
 
@@ -62,13 +62,17 @@ fn main() {
 }
 ```
 
-`counts`, `distinct_keys()` and `repeats_within(n)` are exact. `suggest` returns a plan of one phase, with the trace's own length and mix, and estimates of its keys, skew, repeats and drift. Measure each phase of a trace separately, and give it tens of thousands of operations. It takes about a second and 65 MB for each million.
+`counts`, `distinct_keys()` and `repeats_within(n)` are exact. `suggest` returns a plan of one phase, with the trace's own length and mix, and estimates of its keys, skew, repeats and drift. Measure each phase of a trace separately, and give it tens of thousands of operations. It takes about a second and 65 MB for each million, or over twice that memory if all their keys differ.
 
 The estimates are a starting point, and have these limits:
-- The number of keys comes out low when the trace is skewed and misses most of them.
-- Skews below about 0.4 are hard to tell from 0, unless most keys are touched several times.
+- The number of keys comes out low when the trace is skewed and misses most of them, or when insertions far outnumber them. A scan that never comes back to a key looks like a sample of a huge store, so pass `initial_keys` for one.
+- Skews below about 0.4 are hard to tell from 0, unless most keys are touched several times. With a billion keys, that goes for skews up to about 0.65.
 - Drift is missed if few keys get hot within a period, and repeats are missed if they reach further than a few percent of a drift's period. The skew then comes out low.
-- Gradual drift is suggested as occasional jumps. `hot_spots`, `capacity` and `victims` aren't estimated.
+- Keys that are hot only briefly, because drift is fast or deletions replace the store many times over, are suggested as repeats, with little or no skew.
+- Repeats can be missed under a steep skew, which then comes out low.
+- A repeat's `chance` is the share that the trace shows. The imitation has fewer if its own repeats often find no key, as with many misses and a narrow range of distances.
+- Gradual drift is suggested as occasional jumps or as repeats, and a store that grows or turns over can pass for slow drift.
+- `hot_spots`, `capacity`, `victims` and a drift's `step` aren't estimated. The step is the square root of the number of keys.
 
 ## What's proved, and what's tested
 
@@ -96,7 +100,7 @@ The proofs assume that memory doesn't run out, and rely on the claims of Stet's 
 These are only tested:
 - The shares of the mix, the ranks, the repeats and their distances, and which keys misses and other deletions pick.
 - Where the hot spots start, and that an insertion takes the next unused number.
-- That a plan and seed give the same stream as in earlier versions. [tests/pinned.tests](tests/pinned.tests) pins a sample of streams. Skewed streams over more than 2^44 live keys differ from those of versions before 2027-01-08.
+- That a plan and seed give the same stream as in earlier versions. [tests/pinned.tests](tests/pinned.tests) pins a sample of streams. Skewed streams over more than 2^44 live keys differ from those of versions before 2027-01-08. Run it after you change your version of Stet too, which doesn't promise to keep the results of `Rng.between` and `Rng.chance`.
 - That streams over about 2^53 keys run as smaller ones do, and the memory that a stream uses after it starts.
 - `distinct_keys()` and `repeats_within(n)`, against a plain search.
 - The estimates, on generated and hand-made traces, and not yet on one from a real system.

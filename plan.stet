@@ -11,7 +11,7 @@ pub data Plan {
   // The most keys that may be live at once. With that many, an insertion is impossible.
   capacity: Size? = none,
 
-  // The popular keys form this many runs of neighbors, evenly spaced among the initial keys.
+  // The popular keys form this many runs of neighbors, which start initial_keys / hot_spots apart.
   hot_spots: Size = 1,
 
   phases: List<Phase>,
