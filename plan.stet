@@ -39,7 +39,7 @@ pub data Repeat { chance: F64, nearest: Size = 1, farthest: Size }
 pub data Drift { period: Size, step: Size }
 
 // How deletions pick their keys. Deleting popular keys keeps any key from staying hot for long.
-pub type Victims = any_key | popular_keys
+pub type Victims = any_key | popular_keys | oldest_key
 
 // What to emit in place of an impossible operation.
 pub data Fallback {
@@ -80,6 +80,14 @@ internal fn Plan.check(self) fails InvalidPlan {
   }
 }
 
+// Whether the phase picks any keys by their age.
+internal fn Phase.uses_age(self) -> Bool { @victims is :oldest_key }
+
+// Any operation might turn out to be an insertion, which uses up a key.
+internal fn Plan.most_keys(self) -> i128 {
+  @initial_keys + @phases.sum(phase => i128(phase.operations))
+}
+
 // These say what's valid without calling the checks below, so that a slip in a check shows.
 internal spec fn Plan.is_valid(self) -> Bool {
   room = max(@initial_keys, 1)
@@ -106,11 +114,7 @@ spec fn Phase.is_valid(self) -> Bool {
 fn Plan.problem(self) -> Problem? {
   if @capacity is some(capacity) and capacity < max(@initial_keys, 1) { return :capacity_too_small }
   if not (1 <= @hot_spots <= max(@initial_keys, 1)) { return :bad_hot_spots }
-
-  // Any operation might turn out to be an insertion, which uses up a key.
-  if @phases.sum(phase => i128(phase.operations)) > key_limit - @initial_keys {
-    return :too_many_keys
-  }
+  if @most_keys() > key_limit { return :too_many_keys }
 
   none
 }

@@ -116,6 +116,7 @@ fn Picker.victim(edit self, phase: Phase, population: Population) -> Int {
   match phase.victims {
     :any_key => population.key_at(@rng.below(population.size))
     :popular_keys => @popular_key(phase.skew, population)
+    :oldest_key => population.nth_newest(population.size)
   }
 }
 

@@ -2,6 +2,7 @@
 //
 // A Layout works out the slot that each key starts in, and only keys that have moved are stored. So
 // memory grows with the changes, and never beyond the number of live keys.
+import ./ages { Ages }
 import ./layout { Layout }
 
 pub type Population {
@@ -10,6 +11,7 @@ pub type Population {
   layout: Layout,
   moved_keys: Map<Int, Int>,   // By slot.
   moved_slots: Map<Int, Int>,  // By key.
+  ages: Ages?,
 }
   claim @size <= @next_key and @layout.size() <= @next_key
   claim every slot, key in @moved_keys { 0 <= slot < @size and @moved_slots.get(key) == slot }
@@ -20,14 +22,16 @@ pub type Population {
     @layout.slot_of(key) >= @size or @moved_keys.has(@layout.slot_of(key))
   }
 
-pub fn Population.new(size: Size, hot_spots: Size = 1) -> Population {
+// To find keys by age, which slows deletions, give the most keys that will ever have been live.
+pub fn Population.new(size: Size, hot_spots: Size = 1, most_keys: Size? = none) -> Population {
   require hot_spots >= 1
   claim never allocates
   claim result.size == size and result.next_key == size
   claim every key: Int { result.has(key) == (0 <= key < size) }
 
   layout = Layout(size, hot_spots)
-  Population { size, next_key: size, layout, moved_keys: Map(), moved_slots: Map() }
+  ages = most_keys.map(limit => Ages(limit))
+  Population { size, next_key: size, layout, moved_keys: Map(), moved_slots: Map(), ages }
 }
 
 pub fn Population.has(self, key: Int) -> Bool {
@@ -40,6 +44,14 @@ pub fn Population.key_at(self, slot: Int) -> Int {
   claim @has(result) and 0 <= result < @next_key
 
   @moved_keys.get(slot) else @layout.key_in(slot)
+}
+
+// The live key that has rank - 1 newer ones.
+pub fn Population.nth_newest(self, rank: Int) -> Int {
+  require 1 <= rank <= @size
+
+  ages = @ages else panic("ages are kept for any plan that uses them")
+  ages.key_at(@size - rank)
 }
 
 // Makes next_key live, in a new last slot.
@@ -62,6 +74,8 @@ pub fn Population.delete(edit self, deleted: Int) {
   require @has(deleted)
   claim @size == old @size - 1 and @next_key == old @next_key
   claim every key: Int { @has(key) == (key != deleted and (old self).has(key)) }
+
+  if edit @ages is some(ages) { ages.delete(deleted) }
 
   proof @layout.is_one_to_one()
   gap = @moved_slots.swap_remove(deleted) else @layout.slot_of(deleted)

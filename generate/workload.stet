@@ -61,10 +61,11 @@ pub fn Workload.new(take plan: Plan, seed: Int = 0) -> Workload fails InvalidPla
   claim if succeeds { result.remembered() == 0 }
 
   plan.check()
+  most_keys = if plan.phases.any(phase => phase.uses_age()) { Size(plan.most_keys()) } else { none }
   Workload {
     tallies: List.filled(plan.phases.size, Tally {}),
     phase: 0,
-    population: Population(plan.initial_keys, plan.hot_spots),
+    population: Population(plan.initial_keys, plan.hot_spots, most_keys),
     picker: Picker(plan.phases, seed),
     plan,
   }

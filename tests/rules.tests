@@ -140,6 +140,7 @@ test "the hottest key follows a plain ring of keys, as they come, go and drift" 
         }
         :delete => {
           if phase.victims is :popular_keys { expect key == ring[hottest] }
+          if phase.victims is :oldest_key { expect key == ring.min() }
           _ = ring.swap_remove(ring.find(key) else panic("the key isn't live"))
           if hottest == ring.size { hottest = 0 }
         }
