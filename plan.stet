@@ -28,7 +28,12 @@ pub data Phase {
   drift: Drift? = none,
   victims: Victims = :any_key,
   fallback: Fallback = Fallback {},
+  ranking: Ranking = :ring,
 }
+
+// Which key has which rank. The ring starts at the hot spots, and can drift. With newest_first,
+// rank r is the r-th newest live key at that moment.
+pub type Ranking = ring | newest_first
 
 // With this chance, a read or an update ignores popularity, and names a key that was last touched
 // from `nearest` to `farthest` operations ago. The operation just before is at distance 1.
@@ -63,6 +68,7 @@ pub table Problem     | message: Str {
   bad_repeat_distance | "a repeat's nearest must be from 1 to its farthest"
   bad_drift           | "a drift's period must be at least 1"
   impossible_fallback | "when_empty can't need a live key, and when_full can't be an insertion"
+  drift_without_ring  | "a newest-first phase can't have a drift"
 }
 
 InvalidPlan is Shown {
@@ -81,7 +87,7 @@ internal fn Plan.check(self) fails InvalidPlan {
 }
 
 // Whether the phase picks any keys by their age.
-internal fn Phase.uses_age(self) -> Bool { @victims is :oldest_key }
+internal fn Phase.uses_age(self) -> Bool { @ranking is :newest_first or @victims is :oldest_key }
 
 // Any operation might turn out to be an insertion, which uses up a key.
 internal fn Plan.most_keys(self) -> i128 {
@@ -107,6 +113,7 @@ spec fn Phase.is_valid(self) -> Bool {
       true
     })
     and (@drift?.period else 1) >= 1
+    and (@drift is none or @ranking is :ring)
     and @fallback.when_empty is :insert | :read_miss | :delete_miss
     and @fallback.when_full is not :insert
 }
@@ -127,6 +134,7 @@ fn Phase.problem(self) -> Problem? {
     if not (1 <= repeat.nearest <= repeat.farthest) { return :bad_repeat_distance }
   }
 
+  if @ranking is :newest_first and @drift is not none { return :drift_without_ring }
   if @drift?.period == 0 { return :bad_drift }
   if @fallback.when_empty.needs_live_key or @fallback.when_full is :insert {
     return :impossible_fallback

@@ -13,6 +13,7 @@ import ./plan
 pub type Plan = plan.Plan
 pub type Phase = plan.Phase
 pub type Mix = mix.Mix
+pub type Ranking = plan.Ranking
 pub type Repeat = plan.Repeat
 pub type Drift = plan.Drift
 pub type Victims = plan.Victims

@@ -54,10 +54,10 @@ pub fn Picker.key(edit self, kind: Kind, phase: Phase, population: Population) -
 
   claim if result.1 is :at_distance(distance) { @history.was_last_touched(result.0, distance) }
 
-  // The rest are drawn by popularity, with the phase's skew.
+  // The rest are drawn by popularity, with the phase's ranking and skew.
   claim if follows_popularity(kind, phase.victims, result.1) {
-    any Picker.popular_key(_, skew, _) returned key {
-      identical(skew, phase.skew) and key == result.0
+    any Picker.popular_key(_, settings, _) returned key {
+      identical(settings, phase) and key == result.0
     }
   }
 
@@ -104,10 +104,10 @@ fn Picker.repeated_or_popular_key(
       }
     }
 
-    return (@popular_key(phase.skew, population), :not_found)
+    return (@popular_key(phase, population), :not_found)
   }
 
-  (@popular_key(phase.skew, population), :no)
+  (@popular_key(phase, population), :no)
 }
 
 fn Picker.victim(edit self, phase: Phase, population: Population) -> Int {
@@ -115,25 +115,31 @@ fn Picker.victim(edit self, phase: Phase, population: Population) -> Int {
 
   match phase.victims {
     :any_key => population.key_at(@rng.below(population.size))
-    :popular_keys => @popular_key(phase.skew, population)
+    :popular_keys => @popular_key(phase, population)
     :oldest_key => population.nth_newest(population.size)
   }
 }
 
-fn Picker.popular_key(edit self, skew: F64, population: Population) -> Int {
+fn Picker.popular_key(edit self, phase: Phase, population: Population) -> Int {
   require population.size > 0
   claim population.has(result)
 
   // Every live key has a rank, and the sampler is never left over from another skew.
   claim any Zipf.draw(zipf, _, ranks) returned rank {
-    (zipf.skew == skew or skew.is_nan())
+    (zipf.skew == phase.skew or phase.skew.is_nan())
       and ranks == population.size
-      and result == population.key_at((@hottest_slot + rank - 1) % ranks)
+      and match phase.ranking {
+        :ring => result == population.key_at((@hottest_slot + rank - 1) % ranks)
+        :newest_first => result == population.nth_newest(rank)
+      }
   }
 
-  if skew != @zipf.skew { @zipf = Zipf(skew) }
+  if phase.skew != @zipf.skew { @zipf = Zipf(phase.skew) }
   rank = @zipf.draw(edit @rng, population.size)
-  population.key_at((@hottest_slot + rank - 1) % population.size)
+  match phase.ranking {
+    :ring => population.key_at((@hottest_slot + rank - 1) % population.size)
+    :newest_first => population.nth_newest(rank)
+  }
 }
 
 // Stores often treat a deleted key differently from one that they've never seen, so this returns

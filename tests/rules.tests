@@ -1,6 +1,7 @@
 // Checks the exact rules from a user's side.
 import workloads {
-  Drift, Fallback, InvalidPlan, Kind, Mix, Operation, Phase, Plan, Repeat, Tally, Victims, Workload,
+  Drift, Fallback, InvalidPlan, Kind, Mix, Operation, Phase, Plan, Ranking, Repeat, Tally, Victims,
+  Workload,
 }
 
 // Small numbers make a store that's often empty or full.
@@ -13,6 +14,7 @@ type SmallPhase {
   repeat: (Few, Few, Few)?,
   drift: (Few, u8)?,
   victims: Victims,
+  ranking: Ranking,
   when_empty: Few,
   when_full: Few,
 }
@@ -30,6 +32,7 @@ fn SmallPhase.phase(self) -> Phase {
       farthest: skipped + 1 + width,
     }),
     drift: @drift.map(((wait, step)) => Drift { period: wait + 1, step }),
+    ranking: if @drift is none { @ranking } else { :ring },
     victims: @victims,
     fallback: Fallback {
       when_empty: [Kind.insert, :read_miss, :delete_miss][@when_empty % 3],
@@ -131,15 +134,16 @@ test "the hottest key follows a plain ring of keys, as they come, go and drift" 
   for phase in steep {
     for emitted in 1..=phase.operations {
       Operation { kind, key, repeated, .. } = workload.next() else panic("the stream ended early")
+      favorite = if phase.ranking is :ring { ring.get(hottest) } else { ring.max() }
       match kind {
-        :read | :update => if repeated is not :at_distance(_) { expect key == ring[hottest] }
+        :read | :update => if repeated is not :at_distance(_) { expect key == favorite }
         :insert => {
           expect key == unused
           ring.push(key)
           unused += 1
         }
         :delete => {
-          if phase.victims is :popular_keys { expect key == ring[hottest] }
+          if phase.victims is :popular_keys { expect key == favorite }
           if phase.victims is :oldest_key { expect key == ring.min() }
           _ = ring.swap_remove(ring.find(key) else panic("the key isn't live"))
           if hottest == ring.size { hottest = 0 }
@@ -152,6 +156,18 @@ test "the hottest key follows a plain ring of keys, as they come, go and drift" 
       }
     }
   }
+}
+
+test "adding phases to a plan's end doesn't change the earlier operations" (
+  initial_keys: u8,
+  earlier: [SmallPhase; 2],
+  later: [SmallPhase; 2],
+  seed: Int,
+) {
+  plan = Plan { initial_keys, phases: earlier.map(small => small.phase()) }
+  longer = Plan { ..plan, phases: plan.phases + later.map(small => small.phase()) }
+  stream = Workload(plan, seed).list()
+  expect Workload(longer, seed).list()[..stream.size] == stream
 }
 
 test "deletions that outlast the keys become the declared misses" {
