@@ -11,14 +11,19 @@ const everything = Phase {
   drift: Drift { period: 200_000, step: 5000 },
 }
 
+const feed = Phase { ..everything, drift: none, ranking: :newest_first, victims: :oldest_key }
+
 fn main() {
   for initial_keys in [1_000_000, (1 << 53) - operations] {
     time_stream("reads", Plan { initial_keys, phases: [reading] })
-    plan = Plan { initial_keys, hot_spots: 7, phases: [everything] }
-    time_stream("everything", plan)
-    check_keys(plan)
+    for (name, phase) in [("everything", everything), ("feed", feed)] {
+      plan = Plan { initial_keys, hot_spots: 7, phases: [phase] }
+      time_stream(name, plan)
+      check_keys(plan)
+    }
   }
 
+  check_scattered_deletions()
   check_suggestion(Plan { initial_keys: 1_000_000, phases: [everything] })
 }
 
@@ -36,6 +41,15 @@ fn check_keys(plan: Plan) {
     if is_live != (operation.kind is :read | :update | :delete) { panic("wrong key: {operation}") }
     if operation.kind is :insert | :delete { changed[operation.key] = not is_live }
   }
+}
+
+// Deletions all over a huge store are the most work for ranking by age.
+fn check_scattered_deletions() {
+  deleting = Phase { operations: 1_000_000, mix: Mix { deletes: 1 }, skew: 0.99 }
+  phases = [deleting, Phase { ..deleting, mix: Mix { reads: 1 }, ranking: :newest_first }]
+  start = Clock.monotonic()
+  time_stream("deletions, then newest first", Plan { initial_keys: 1_000_000_000_000, phases })
+  if Clock.monotonic() - start >= 10s { panic("ranking by age is too slow") }
 }
 
 fn check_suggestion(plan: Plan) {

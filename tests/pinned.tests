@@ -55,3 +55,9 @@ test "a stream that fills and empties its store is as it was" {
   phases = [everything, draining, searching, reading]
   expect fingerprint(Plan { initial_keys: 100, capacity: 120, hot_spots: 3, phases }) == "cb6f0d70"
 }
+
+test "a stream that picks keys by age is as it was" {
+  feed = Phase { ..everything, drift: none, ranking: :newest_first, victims: :oldest_key }
+  phases = [everything, feed, Phase { ..feed, victims: :popular_keys }, everything]
+  expect fingerprint(Plan { initial_keys: 1000, hot_spots: 3, phases }) == "1bcb327d"
+}
