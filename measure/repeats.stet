@@ -64,7 +64,7 @@ pub fn suggest(touches: [Touch?], shares: [F64]) -> Repeat? {
 
   var by_distance = List.filled(touches.size, 0.0), accesses = 0.0
   for at, entry in touches {
-    some(Touch { is_access: true, distance, .. }) = entry else continue
+    some(Touch { kind: :read | :update, distance, .. }) = entry else continue
     accesses += 1.0
     if distance is some(steps) { by_distance[steps] += 1.0 - shares[at] }
   }
@@ -104,7 +104,7 @@ fn find_candidates(touches: [Touch?], stretch: Size) -> (List<Candidate>, List<F
   for at, entry in touches {
     invariant every candidate in candidates { candidate.at < at and candidate.cell < accesses.size }
 
-    some(Touch { is_access: true, key, distance }) = entry else continue
+    some(Touch { kind: :read | :update, key, distance }) = entry else continue
     cell = accesses.position_or_insert((key, at / stretch), 0.0)
     accesses.value_at(cell) += 1.0
     if distance is some(steps) {

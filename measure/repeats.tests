@@ -14,7 +14,7 @@ test "every share of a trace of loops is a probability" (loops: [(u8, u8); 6], s
       key = Int(first_key) + step % (1 + Int(first_key) % 5)
       distance = last_touched.get(key).map(then => Size(touches.size - then))
       last_touched[key] = touches.size
-      touches.push(Touch { key, distance, is_access: step % 11 != 10 })
+      touches.push(Touch { key, distance, kind: if step % 11 != 10 { :read } else { :insert } })
     }
   }
 

@@ -1,23 +1,27 @@
 // The form in which a trace is kept: one Touch for each operation, or none for a miss.
+import ../mix { Kind }
 
 pub data Touch {
   key: Size,        // Keys are numbered from 0, in the order that they first appear.
   distance: Size?,  // Operations since the key's last touch, or none if it's new or was deleted.
-
-  // Reads and updates are accesses. Only they say anything about a key's popularity.
-  is_access: Bool,
+  kind: Kind,
 }
+
+// Reads and updates are accesses. Only they say anything about a key's popularity.
+pub fn Touch.is_access(self) -> Bool { @kind is :read | :update }
 
 pub fn repeats_within(touches: [Touch?], farthest: Int) -> Int {
   touches.count(
-    entry => entry is some(Touch { is_access: true, distance: some(distance), .. })
+    entry => entry is some(touch)
+      and touch.is_access()
+      and touch.distance is some(distance)
       and distance <= farthest
   )
 }
 
 // 1 for each access, and 0 for any other operation.
 pub fn access_weights(touches: [Touch?]) -> List<F64> {
-  touches.map(entry => if entry?.is_access == true { 1.0 } else { 0.0 })
+  touches.map(entry => if entry?.is_access() == true { 1.0 } else { 0.0 })
 }
 
 // Whether every key's number is below this one.

@@ -1,6 +1,7 @@
 // Records a real trace, and measures it.
 import ../mix { Kind, Mix }
 import ../plan { Drift, Phase, Plan }
+import ./age
 import ./drift
 import ./popularity
 import ./repeats
@@ -40,7 +41,7 @@ pub fn Trace.record(edit self, kind: Kind, key: K) {
   edit state = @keys.value_at(number)
   distance = state.last_touched.map(then => Size(now - then))
   state.last_touched = if kind is :delete { none } else { now }
-  @touches.push(Touch { key: number, distance, is_access: kind is :read | :update })
+  @touches.push(Touch { key: number, distance, kind })
 }
 
 // The number of different keys in the trace, apart from those that only misses named.
@@ -86,6 +87,7 @@ pub fn Trace.suggest(self, initial_keys: Size? = none) -> Plan {
     skew,
     repeat: repeats.suggest(@touches, shares),
     drift: if period is some(length) { @drift_for(length, keys_midway) } else { none },
+    victims: age.victims(@touches, age.standings(@touches, @keys.size)),
   }
 
   Plan { initial_keys: keys, phases: [phase] }
@@ -126,8 +128,8 @@ fn Trace.discoveries(self) -> List<Bool> {
 
   var discoveries = List<Bool>(), keys_seen = 0
   for entry in @touches {
-    Touch { key, is_access, .. } = entry else continue
-    if is_access {
+    Touch { key, kind, .. } = entry else continue
+    if kind is :read | :update {
       discoveries.push(key == keys_seen and @keys.value_at(key).is_initial)
     }
 

@@ -1,0 +1,59 @@
+// Works out how new each operation's key was, and whether deletions take the oldest.
+//
+// A trace only shows the age of a key that it has inserted, and not since deleted. Those keys are
+// *dated*, and any others count as older.
+import ../generate/ages { Ages }
+import ../plan { Victims }
+import ./touch { Touch }
+
+const least_deletions = 100
+const least_oldest_percent = 95
+
+// How things stood just before an operation.
+pub data Standing {
+  dated_keys: Size,
+  rank: Size?,  // 1 if the operation's key is the newest of those, or none if it isn't among them.
+}
+
+// Returns one for each operation.
+pub fn standings(touches: [Touch?], keys: Size) -> List<Standing> {
+  // A dated key is known to `ages` by the position of its latest insertion among all insertions.
+  var ages = Ages(touches.size), dates = List<Size?>.filled(keys, none)
+  var insertions = 0, dated_keys = 0, found = List<Standing>()
+  for entry in touches {
+    Touch { key, kind, .. } = entry else {
+      found.push(Standing { dated_keys, rank: none })
+      continue
+    }
+
+    rank = dates[key].map(date => Size(dated_keys - ages.position_of(date)))
+    found.push(Standing { dated_keys, rank })
+    if kind is :insert | :delete and dates[key].take() is some(date) {
+      ages.delete(date)
+      dated_keys -= 1
+    }
+
+    if kind is :insert {
+      dates[key] = insertions
+      insertions += 1
+      dated_keys += 1
+    }
+  }
+
+  found
+}
+
+pub fn victims(touches: [Touch?], standings: [Standing]) -> Victims {
+  var deletions = 0, of_oldest = 0
+  for at, Standing { dated_keys, rank } in standings {
+    if touches[at]?.kind != :delete or rank is none { continue }
+    deletions += 1
+    if rank == dated_keys { of_oldest += 1 }
+  }
+
+  if deletions >= least_deletions and 100 * of_oldest >= least_oldest_percent * deletions {
+    :oldest_key
+  } else {
+    :any_key
+  }
+}
