@@ -5,7 +5,7 @@ import ../generate/zipf
 import ./touch { Touch }
 
 // At this skew, an F64 can't tell the first rank's share from 1.
-const steepest_skew = 64.0
+pub const steepest_skew = 64.0
 
 // How often each key was drawn.
 pub fn draws_by_key(touches: [Touch?], shares: [F64], keys: Size) -> List<F64> {
@@ -102,7 +102,7 @@ pub fn skew_for(collision: F64, keys: Int) -> F64 {
 }
 
 // The sum of rank^-skew over all ranks. After the first few, an integral is close enough.
-fn total_weight(ranks: Int, skew: F64) -> F64 {
+pub fn total_weight(ranks: Int, skew: F64) -> F64 {
   summed = min(ranks, 100)
   var total = zipf.area_to(F64(ranks) + 0.5, skew) - zipf.area_to(F64(summed) + 0.5, skew)
   for rank in 1..=summed { total += zipf.weight(rank, skew) }

@@ -4,7 +4,10 @@
 // a key is accessed at the sum of two rates: its own draw rate, and a repeat rate that depends only
 // on how long ago it was touched. Each access is split between the two in proportion, the rates are
 // worked out again from the split, and so on (expectation-maximization).
+//
+// Under newest first, a key's draw rate falls as it ages, so it's the rank that has a rate.
 import ../plan { Repeat }
+import ./age { Standing }
 import ./touch { Touch }
 
 const rounds = 30
@@ -12,9 +15,9 @@ const rounds = 30
 // Distances are grouped into bands that each have one repeat rate. Each doubling has four, which
 // start at 1 and at these multiples of its first distance.
 const band_starts = [0.25, 0.5, 0.75].map(power => power.exp2())
-const bands = 4 * 64
+pub const bands = 4 * 64
 
-type Band = Int where 0 <= it < bands
+pub type Band = Int where 0 <= it < bands
 
 // A band has repeats only if it has this many accesses, and this many times what draws explain.
 const least_accesses = 10
@@ -23,25 +26,37 @@ const least_excess = 2.0
 // A smaller share of repeats than this is taken for noise.
 const noise = 0.01
 
-// An access that may be a repeat. A cell is a key during one steady stretch of the trace.
+// An access that may be a repeat. A cell is what has one draw rate: a key during one steady stretch
+// of the trace, or a band of ranks by age. Those bands are the first cells.
 type Candidate { at: Size, cell: Size, band: Band }
 
+// For how many operations each cell could be drawn.
+type Durations { of_ranks: List<F64>, stretch: Size }
+
+fn Durations.of_cell(self, cell: Size) -> F64 { @of_ranks.get(cell) else F64(@stretch) }
+
 // Returns the probability that each operation was a draw by popularity. A key's draw rate is taken
-// to be constant for `stretch` operations at a time.
-pub fn draw_shares(touches: [Touch?], stretch: Size) -> List<F64> {
+// to be constant for `stretch` operations at a time, except where `standings` gives its rank by
+// age.
+pub fn draw_shares(touches: [Touch?], stretch: Size, standings: [Standing] = []) -> List<F64> {
   proved require stretch >= 1 and touch.has_distances_inside(touches)
   claim never panics
   claim result.size == touches.size
 
-  (candidates, accesses) = find_candidates(touches, stretch)
-  waits = waits_by_band(touches)
-  var rates = first_repeat_rates(candidates, accesses, waits, stretch), draws = accesses
+  durations = Durations { of_ranks: rank_times(standings), stretch }
+  (candidates, accesses) = find_candidates(touches, stretch, standings)
+
+  // A deleted key can't be repeated, so counting its wait lowers the repeat rates, and new keys'
+  // repeats then pass for draws by age. The ring's suggestions would change if they didn't count
+  // it.
+  waits = waits_by_band(touches, counts_deleted: standings.is_empty())
+  var rates = first_repeat_rates(candidates, accesses, waits, durations), draws = accesses
   var shares = touch.access_weights(touches)
   for _ in 0..rounds {
     var repeats = List.filled(bands, 0.0), next_draws = copy accesses
     for Candidate { at, cell, band } in candidates {
       if rates[band] == 0.0 { continue }
-      repeat_share = rates[band] / (rates[band] + draws[cell] / F64(stretch))
+      repeat_share = rates[band] / (rates[band] + draws[cell] / durations.of_cell(cell))
       shares[at] = 1.0 - repeat_share
       repeats[band] += repeat_share
       next_draws[cell] -= repeat_share
@@ -93,7 +108,11 @@ fn round_chance(chance: F64) -> F64 {
 }
 
 // Also returns the number of accesses in each cell.
-fn find_candidates(touches: [Touch?], stretch: Size) -> (List<Candidate>, List<F64>) {
+fn find_candidates(
+  touches: [Touch?],
+  stretch: Size,
+  standings: [Standing],
+) -> (List<Candidate>, List<F64>) {
   proved require stretch >= 1 and touch.has_distances_inside(touches)
   claim never panics
   claim every candidate in result.0 {
@@ -101,11 +120,17 @@ fn find_candidates(touches: [Touch?], stretch: Size) -> (List<Candidate>, List<F
   }
 
   var candidates = List<Candidate>(), accesses = Map<(Int, Int), F64>()
+  for band in 0..bands { accesses[(-1, band)] = 0.0 }  // These keep the first cells for the ranks.
   for at, entry in touches {
     invariant every candidate in candidates { candidate.at < at and candidate.cell < accesses.size }
 
     some(Touch { kind: :read | :update, key, distance }) = entry else continue
-    cell = accesses.position_or_insert((key, at / stretch), 0.0)
+    cell = if standings.get(at)?.rank is some(rank) {
+      band_of(rank)
+    } else {
+      accesses.position_or_insert((key, at / stretch), 0.0)
+    }
+
     accesses.value_at(cell) += 1.0
     if distance is some(steps) {
       candidates.push(Candidate { at, cell, band: band_of(steps) })
@@ -116,7 +141,7 @@ fn find_candidates(touches: [Touch?], stretch: Size) -> (List<Candidate>, List<F
 }
 
 // For each band, the total time that keys spent untouched at its distances.
-fn waits_by_band(touches: [Touch?]) -> List<F64> {
+fn waits_by_band(touches: [Touch?], counts_deleted: Bool) -> List<F64> {
   proved require touch.has_distances_inside(touches)
   claim never panics
   claim result.size == bands
@@ -124,21 +149,37 @@ fn waits_by_band(touches: [Touch?]) -> List<F64> {
   // Each touch starts a wait, which lasts to the end of the trace unless a later touch ends it.
   var by_length = List.filled(touches.size + 1, 0)
   for at, entry in touches {
-    some(Touch { distance, .. }) = entry else continue
-    by_length[touches.size - at] += 1
+    some(Touch { distance, kind, .. }) = entry else continue
+    if counts_deleted or kind is not :delete { by_length[touches.size - at] += 1 }
     if distance is some(steps) {
       by_length[touches.size - (at - steps)] -= 1
       by_length[steps] += 1
     }
   }
 
-  var waits = List.filled(bands, 0.0), at_least_as_long = 0.0
-  for length in reverse 1..by_length.size {
-    at_least_as_long += F64(by_length[length])
-    waits[band_of(length)] += at_least_as_long
+  steps_by_band(by_length)
+}
+
+// For each band, the total time that its ranks were held by keys of a known age.
+fn rank_times(standings: [Standing]) -> List<F64> {
+  var by_keys = List<Int>()
+  for Standing { dated_keys, .. } in standings {
+    by_keys.grow_to(dated_keys + 1, 0)
+    by_keys[dated_keys] += 1
   }
 
-  waits
+  steps_by_band(by_keys)
+}
+
+// Given how many runs go from 1 up to each length, counts their steps in each band.
+fn steps_by_band(by_length: [Int]) -> List<F64> {
+  var steps = List.filled(bands, 0.0), at_least_as_long = 0.0
+  for length in reverse 1..by_length.size {
+    at_least_as_long += F64(by_length[length])
+    steps[band_of(length)] += at_least_as_long
+  }
+
+  steps
 }
 
 // A band starts with all its accesses as repeats, unless draws alone could explain them. Then its
@@ -147,7 +188,7 @@ fn first_repeat_rates(
   candidates: [Candidate],
   accesses: [F64],
   waits: [F64],
-  stretch: Size,
+  durations: Durations,
 ) -> List<F64> {
   proved require waits.size == bands
     and every candidate in candidates { candidate.cell < accesses.size }
@@ -157,7 +198,7 @@ fn first_repeat_rates(
   var counts = List.filled(waits.size, 0), expected_waits = List.filled(waits.size, 0.0)
   for Candidate { cell, band, .. } in candidates {
     counts[band] += 1
-    expected_waits[band] += F64(stretch) / accesses[cell]
+    expected_waits[band] += durations.of_cell(cell) / accesses[cell]
   }
 
   List.filled_by(waits.size, band => {
@@ -167,7 +208,7 @@ fn first_repeat_rates(
   })
 }
 
-fn band_of(distance: Size) -> Band {
+pub fn band_of(distance: Size) -> Band {
   require distance >= 1
 
   doublings = u64(distance).bit_width() - 1

@@ -1,8 +1,9 @@
 // Records a real trace, and measures it.
 import ../mix { Kind, Mix }
 import ../plan { Drift, Phase, Plan }
-import ./age
+import ./age { Standing }
 import ./drift
+import ./newest
 import ./popularity
 import ./repeats
 import ./touch { Touch }
@@ -67,6 +68,31 @@ pub fn Trace.suggest(self, initial_keys: Size? = none) -> Plan {
   claim result.phases.size == 1 and result.phases[0].mix == @counts
   claim result.phases[0].operations == @counts.total()
 
+  standings = if @counts.inserts > 0 { age.standings(@touches, @keys.size) } else { [] }
+  var suggestion = @newest_first_plan(initial_keys, standings) else @ring_plan(initial_keys)
+  suggestion.phases[0].victims = age.victims(@touches, standings)
+  suggestion
+}
+
+// Returns none unless the trace clearly favors its latest insertions.
+fn Trace.newest_first_plan(self, initial_keys: Size?, standings: [Standing]) -> Plan? {
+  if @counts.inserts == 0 { return none }
+
+  shares = repeats.draw_shares(@touches, @touches.size, standings)
+  keys = initial_keys else @estimate_initial_keys(shares)
+  draws = popularity.draws_by_key(@touches, shares, @keys.size)
+  phase = Phase {
+    operations: @touches.size,
+    mix: @counts,
+    skew: try newest.clear_skew(standings, shares, draws, @keys_midway(keys)),
+    repeat: repeats.suggest(@touches, shares),
+    ranking: :newest_first,
+  }
+
+  Plan { initial_keys: keys, phases: [phase] }
+}
+
+fn Trace.ring_plan(self, initial_keys: Size?) -> Plan {
   // Drift, repeats and skew all make keys come back sooner, so each is measured with the earlier
   // ones taken out.
   var steady_stretch = max(@touches.size, 1)
@@ -78,7 +104,7 @@ pub fn Trace.suggest(self, initial_keys: Size? = none) -> Plan {
   }
 
   keys = initial_keys else @estimate_initial_keys(shares)
-  keys_midway = max(keys + (@counts.inserts - @counts.deletes) / 2, 1)
+  keys_midway = @keys_midway(keys)
   collision = popularity.typical_collision_chance(@touches, shares, steady_stretch)
   skew = if collision is some(chance) { popularity.skew_for(chance, keys_midway) } else { 0.0 }
   phase = Phase {
@@ -87,10 +113,13 @@ pub fn Trace.suggest(self, initial_keys: Size? = none) -> Plan {
     skew,
     repeat: repeats.suggest(@touches, shares),
     drift: if period is some(length) { @drift_for(length, keys_midway) } else { none },
-    victims: age.victims(@touches, age.standings(@touches, @keys.size)),
   }
 
   Plan { initial_keys: keys, phases: [phase] }
+}
+
+fn Trace.keys_midway(self, initial_keys: Size) -> Int {
+  max(initial_keys + (@counts.inserts - @counts.deletes) / 2, 1)
 }
 
 // Hot keys also change because they're deleted. The mix does that already, so it takes a faster

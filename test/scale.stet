@@ -25,6 +25,7 @@ fn main() {
 
   check_scattered_deletions()
   check_suggestion(Plan { initial_keys: 1_000_000, phases: [everything] })
+  check_feed_suggestion(Plan { initial_keys: 10_000, phases: [feed] })
 }
 
 fn time_stream(name: Str, plan: Plan) {
@@ -52,18 +53,33 @@ fn check_scattered_deletions() {
   if Clock.monotonic() - start >= 10s { panic("ranking by age is too slow") }
 }
 
-fn check_suggestion(plan: Plan) {
+fn suggested_phase(plan: Plan) -> Phase {
   var log = Trace<Int>()
   for operation in Workload(plan) { log.record(operation.kind, operation.key) }
 
   start = Clock.monotonic()
   phase = log.suggest().phases[0]
   Console.print("suggesting from {operations} operations: {Clock.monotonic() - start}")
+  phase
+}
+
+fn check_feed_suggestion(plan: Plan) {
+  phase = suggested_phase(plan)
+  check_skew_and_repeats(phase)
+  if phase.ranking is not :newest_first { panic("the ranking wasn't recovered") }
+  if phase.victims is not :oldest_key { panic("the deletions weren't recovered") }
+}
+
+fn check_skew_and_repeats(phase: Phase) {
   if not phase.skew.is_near(1.0, 0.03) { panic("the skew wasn't recovered") }
   if not (phase.repeat is some(repeat) and repeat.chance.is_near(0.3, 0.03)) {
     panic("the repeats weren't recovered")
   }
+}
 
+fn check_suggestion(plan: Plan) {
+  phase = suggested_phase(plan)
+  check_skew_and_repeats(phase)
   if not (phase.drift is some(drift) and 150_000 < drift.period < 250_000) {
     panic("the drift wasn't recovered")
   }

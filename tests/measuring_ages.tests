@@ -1,5 +1,14 @@
 // Checks what's suggested for traces whose keys are picked by age.
-import workloads { Kind, Trace, Victims }
+import lru
+import random
+import workloads { Drift, Kind, Mix, Phase, Plan, Ranking, Repeat, Trace, Victims, Workload }
+
+const feed = Phase {
+  operations: 30_000,
+  mix: Mix { reads: 95, inserts: 5 },
+  skew: 0.99,
+  ranking: :newest_first,
+}
 
 // The names sort in no relation to their numbers.
 fn name_of(key: Int) -> Text { "post/{key *% 0x5851_f42d_4c95_7f2d}" }
@@ -45,4 +54,130 @@ test "only an insertion renews a key" {
   record_all(edit log, kind, names(0, 50))
   record_all(edit log, :delete, names(50, 100) + names(0, 50))
   expect (log.suggest().phases[0].victims is :oldest_key) == (kind is :insert)
+}
+
+fn trace_of(initial_keys: Size, phase: Phase, seed: Int = 0) -> Trace<Text> {
+  var log = Trace<Text>()
+  for operation in Workload(Plan { initial_keys, phases: [phase] }, seed) {
+    log.record(operation.kind, name_of(operation.key))
+  }
+
+  log
+}
+
+// The share of reads that a least-recently-used cache answers.
+fn hit_rate(plan: Plan, size: Size) -> F64 {
+  var cache = lru.Lru<Int, ()>.new(size, size), reads = 0.0, hits = 0.0
+  for operation in Workload(plan) {
+    if operation.kind is :read { reads += 1.0 }
+    if cache.get(operation.key) is none { _ = cache.put(operation.key, (), 1) } else { hits += 1.0 }
+  }
+
+  hits / reads
+}
+
+const long_feed = Phase { ..feed, operations: 200_000 }
+
+test "a feed mostly reads inserted keys, and its imitation has the same hit rates" {
+  set_time_limit(120s)
+  plan = Plan { initial_keys: 100_000, phases: [long_feed] }
+  reads = Workload(plan).filter(operation => operation.kind is :read)
+  expect 0.70 <= F64(reads.count(operation => operation.key >= 100_000)) / F64(reads.size) <= 0.73
+
+  imitation = trace_of(100_000, long_feed).suggest(100_000)
+  phase = imitation.phases[0]
+  expect phase.ranking is :newest_first and phase.skew.is_near(0.99, 0.015)
+  expect phase.drift is none and phase.repeat is none
+  for (size, expected) in [(100, 0.294), (1000, 0.505), (10_000, 0.726)] {
+    rate = hit_rate(plan, size)
+    expect rate.is_near(expected, 0.01) and hit_rate(imitation, size).is_near(rate, 0.03)
+  }
+}
+
+test "the same plan on the ring gets the suggestion that it did before keys had ages" {
+  log = trace_of(100_000, Phase { ..long_feed, ranking: :ring })
+  phase = Phase { operations: 200_000, mix: log.counts, skew: 0.99 }
+  expect log.suggest(100_000) == Plan { initial_keys: 100_000, phases: [phase] }
+}
+
+test "a feed's skew is recovered without its number of keys" {
+  skew = each(0.5, 0.8, 1.5)
+  updating = Phase { ..feed, skew, mix: Mix { updates: 9, inserts: 1, read_misses: 1 } }
+  phase = trace_of(each(0, 50_000), updating).suggest().phases[0]
+  expect phase.ranking is :newest_first and phase.skew.is_near(skew, 0.025)
+  expect phase.drift is none and phase.repeat is none
+}
+
+test "a queue's ranking and its deletions are found apart from each other" {
+  ranking = each(Ranking.all)
+  victims = each(Victims.any_key, :oldest_key)
+  queue = Phase { ..feed, mix: Mix { reads: 3, inserts: 1, deletes: 1 }, ranking, victims }
+  phase = trace_of(1000, queue).suggest().phases[0]
+  expect phase.ranking == ranking and phase.victims == victims
+  if ranking is :newest_first {
+    expect phase.skew.is_near(0.99, 0.025) and phase.repeat is none
+  }
+}
+
+test "a feed's repeats are told from its ranking" {
+  (chance, nearest, farthest) = each((0.3, 1, 50), (0.7, 1, 8), (0.5, 100, 200))
+  repeating = Phase { ..feed, repeat: Repeat { chance, nearest, farthest } }
+  phase = trace_of(100_000, repeating).suggest(100_000).phases[0]
+  expect phase.ranking is :newest_first and phase.skew.is_near(0.99, 0.03)
+  repeat = phase.repeat else panic("no repeats were found")
+  expect repeat.chance.is_near(chance, 0.025)
+  expect (repeat.nearest - nearest).abs() <= nearest / 20
+  expect (repeat.farthest - farthest).abs() <= farthest / 10
+}
+
+test "repeats of new keys aren't newest first" {
+  repeat = Repeat { chance: 0.7, farthest: 20 }
+  phase = Phase { ..feed, ranking: :ring, skew: each(0.0, 1.0), repeat }
+  expect trace_of(each(0, 100_000), phase).suggest().phases[0].ranking is :ring
+}
+
+test "a hot spot that drifts over the new keys isn't newest first" {
+  drifting = Phase { ..feed, ranking: :ring, drift: Drift { period: 5000, step: 500 } }
+  phase = trace_of(1000, drifting).suggest(1000).phases[0]
+  expect phase.ranking is :ring and phase.drift is not none
+}
+
+test "reading each new key back once isn't newest first, if most reads ignore age" {
+  phase = Phase { ..feed, ranking: :ring, skew: each(0.0, 1.0) }
+  var log = Trace<Int>()
+  for operation in Workload(Plan { initial_keys: 100_000, phases: [phase] }) {
+    log.record(operation.kind, operation.key)
+    if operation.kind is :insert { log.record(:read, operation.key) }
+  }
+
+  expect log.suggest().phases[0].ranking is :ring
+}
+
+test "one hot key that happens to be fairly new isn't newest first" {
+  var log = Trace<Text>(), rng = random.new(1)
+  record_all(edit log, :insert, names(0, 1000))
+  for _ in 0..10_000 {
+    log.record(:read, name_of(if rng.chance(0.3) { 960 } else { rng.below(1000) }))
+  }
+
+  expect log.suggest().phases[0].ranking is :ring
+}
+
+test "reads among the latest few keys are newest first, but only if those are inserted" {
+  kind = each(Kind.insert, :update)
+  width = each(1, 10, 100)
+  var log = Trace<Int>(), rng = random.new(1)
+  for key in 0..1000 {
+    log.record(kind, key)
+    for _ in 0..5 { log.record(:read, key - rng.below(min(width, key + 1))) }
+  }
+
+  expect (log.suggest().phases[0].ranking is :newest_first) == (kind is :insert)
+}
+
+test "chance in a short trace isn't newest first" {
+  phase = Phase { operations: each(10, 100), mix: Mix { reads: 4, inserts: 1 }, skew: 0.0 }
+  for seed in 0..100 {
+    expect trace_of(0, phase, seed).suggest().phases[0].ranking is :ring
+  }
 }
