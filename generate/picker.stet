@@ -61,6 +61,13 @@ pub fn Picker.key(edit self, kind: Kind, phase: Phase, population: Population) -
     }
   }
 
+  // An oldest-first deletion never leaves an older key live.
+  claim if kind is :delete and phase.victims is :oldest_key {
+    every key: Int {
+      if population.has(key) { result.0 <= key }
+    }
+  }
+
   claim Rng.chance.calls.size <= 1 and Picker.popular_key.calls.size <= 1
 
   match kind {
@@ -116,7 +123,7 @@ fn Picker.victim(edit self, phase: Phase, population: Population) -> Int {
   match phase.victims {
     :any_key => population.key_at(@rng.below(population.size))
     :popular_keys => @popular_key(phase, population)
-    :oldest_key => population.nth_newest(population.size)
+    :oldest_key => population.oldest()
   }
 }
 

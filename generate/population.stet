@@ -22,17 +22,27 @@ pub type Population {
     @layout.slot_of(key) >= @size or @moved_keys.has(@layout.slot_of(key))
   }
 
+  // The survivors are the live keys, followed by the keys that are yet to be inserted.
+  claim if @ages is some(ages) {
+    @next_key <= ages.limit
+      and ages.count_older(@next_key) == @size
+      and every key: Size { ages.has(key) == (@has(key) or key >= @next_key) }
+  }
+
 // To find keys by age, which slows deletions, give the most keys that will ever have been live.
 pub fn Population.new(size: Size, hot_spots: Size = 1, most_keys: Size? = none) -> Population {
-  require hot_spots >= 1
+  require hot_spots >= 1 and size <= (most_keys else size)
   claim never allocates
-  claim result.size == size and result.next_key == size
+  claim result.size == size and result.next_key == size and result.most_keys() == most_keys
   claim every key: Int { result.has(key) == (0 <= key < size) }
 
   layout = Layout(size, hot_spots)
   ages = most_keys.map(limit => Ages(limit))
   Population { size, next_key: size, layout, moved_keys: Map(), moved_slots: Map(), ages }
 }
+
+// This is none if keys can't be found by age.
+pub fn Population.most_keys(self) -> Size? { @ages?.limit }
 
 pub fn Population.has(self, key: Int) -> Bool {
   slot = @layout.slot_of(key)
@@ -49,14 +59,29 @@ pub fn Population.key_at(self, slot: Int) -> Int {
 // The live key that has rank - 1 newer ones.
 pub fn Population.nth_newest(self, rank: Int) -> Int {
   require 1 <= rank <= @size
+  claim @has(result) and 0 <= result < @next_key
+  claim @count_from(result + 1) == rank - 1
 
   ages = @ages else panic("ages are kept for any plan that uses them")
-  ages.key_at(@size - rank)
+  proof ages.counts_rise()
+  key = ages.key_at(@size - rank)
+  proof @survivors_are_live(ages, key + 1)
+  key
+}
+
+pub fn Population.oldest(self) -> Int {
+  require @size > 0
+  claim @has(result) and every key: Int {
+    if @has(key) { result <= key }
+  }
+
+  proof if @ages is some(ages) { ages.counts_rise() }
+  @nth_newest(@size)
 }
 
 // Makes next_key live, in a new last slot.
 pub fn Population.insert(edit self) {
-  require @next_key < 1 << 56
+  require @next_key < (@most_keys() else (1 << 56))
   claim @size == old @size + 1 and @next_key == old @next_key + 1
   claim every key: Int { @has(key) == (key == old @next_key or (old self).has(key)) }
 
@@ -85,4 +110,19 @@ pub fn Population.delete(edit self, deleted: Int) {
     @moved_keys[gap] = last_key
     @moved_slots[last_key] = gap
   }
+}
+
+// The number of live keys from this one up.
+spec fn Population.count_from(self, key: Size) -> Int {
+  decreases @next_key - key
+
+  if key >= @next_key { 0 } else { Int(@has(key)) + @count_from(key + 1) }
+}
+
+proof fn Population.survivors_are_live(self, ages: Ages, key: Size) {
+  require identical(@ages, some(ages)) and key <= @next_key
+  claim @count_from(key) == @size - ages.count_older(key)
+  decreases @next_key - key
+
+  if key < @next_key { @survivors_are_live(ages, key + 1) }
 }

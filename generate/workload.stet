@@ -37,6 +37,10 @@ pub type Workload {
   // No repeat is out of the history's reach.
   claim every phase in @plan.phases { (phase.repeat?.farthest else 0) <= @picker.history.span }
 
+  // Ages are kept from the start if any phase will need them, and otherwise cost nothing.
+  claim if @population.most_keys() is some(limit) { limit == @plan.most_keys() }
+  claim (@population.most_keys() is not none) == @plan.phases.any(phase => phase.uses_age())
+
   // No key or count can overflow.
   claim @population.next_key <= @plan.initial_keys + @tallies.sum(tally => tally.emitted.total())
   claim every tally in @tallies {
@@ -110,6 +114,13 @@ pub Workload is Iterator {
     }
 
     claim if result is some(operation) { @has_drifted(operation.phase, before) }
+
+    // A higher number is a newer key, which is what the claims about age rely on.
+    claim if result is some(Operation { kind: :insert, key: inserted, .. }) {
+      every key: Int {
+        if before.is_live(key) { key < inserted }
+      }
+    }
 
     // The mix is asked once, and the operation says what it asked for. Without this, a fallback of
     // a kind that's also in the mix could pass for an ordinary operation, and go uncounted.

@@ -31,6 +31,10 @@ pub fn clear_skew(
   draws_by_key: [F64],
   live_keys: Int,
 ) -> F64? {
+  proved require shares.size == standings.size
+  claim never panics
+  claim if result is some(found) { found.is_finite() and found >= least_skew }
+
   groups = group_draws(standings, shares)
   skew = likeliest_skew(groups)
   log_odds = log_likelihood(groups, skew) - log_likelihood(groups, 0.0)
@@ -76,6 +80,8 @@ fn Group.dated_keys(self) -> Size {
 fn likeliest_skew(groups: [Group]) -> F64 {
   var low = 0.0, high = steepest_skew
   for _ in 0..30 {
+    invariant 0.0 <= low <= steepest_skew and 0.0 <= high <= steepest_skew
+
     lower = (2.0 * low + high) / 3.0
     higher = (low + 2.0 * high) / 3.0
     if log_likelihood(groups, lower) < log_likelihood(groups, higher) {

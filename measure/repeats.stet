@@ -39,7 +39,9 @@ fn Durations.of_cell(self, cell: Size) -> F64 { @of_ranks.get(cell) else F64(@st
 // to be constant for `stretch` operations at a time, except where `standings` gives its rank by
 // age.
 pub fn draw_shares(touches: [Touch?], stretch: Size, standings: [Standing] = []) -> List<F64> {
-  proved require stretch >= 1 and touch.has_distances_inside(touches)
+  proved require stretch >= 1
+    and touch.has_distances_inside(touches)
+    and age.are_possible(standings)
   claim never panics
   claim result.size == touches.size
 
@@ -120,8 +122,14 @@ fn find_candidates(
   }
 
   var candidates = List<Candidate>(), accesses = Map<(Int, Int), F64>()
-  for band in 0..bands { accesses[(-1, band)] = 0.0 }  // These keep the first cells for the ranks.
+  for band in 0..bands {
+    invariant accesses.size == band and every cell, _ in accesses { cell.1 < band }
+
+    accesses[(-1, band)] = 0.0  // No key is -1, so this keeps the cell for a band of ranks.
+  }
+
   for at, entry in touches {
+    invariant accesses.size >= bands
     invariant every candidate in candidates { candidate.at < at and candidate.cell < accesses.size }
 
     some(Touch { kind: :read | :update, key, distance }) = entry else continue
@@ -162,8 +170,13 @@ fn waits_by_band(touches: [Touch?], counts_deleted: Bool) -> List<F64> {
 
 // For each band, the total time that its ranks were held by keys of a known age.
 fn rank_times(standings: [Standing]) -> List<F64> {
+  proved require age.are_possible(standings)
+  claim never panics
+
   var by_keys = List<Int>()
-  for Standing { dated_keys, .. } in standings {
+  for at, Standing { dated_keys, .. } in standings {
+    invariant every count in by_keys { count <= at }
+
     by_keys.grow_to(dated_keys + 1, 0)
     by_keys[dated_keys] += 1
   }
@@ -173,6 +186,9 @@ fn rank_times(standings: [Standing]) -> List<F64> {
 
 // Given how many runs go from 1 up to each length, counts their steps in each band.
 fn steps_by_band(by_length: [Int]) -> List<F64> {
+  claim never panics
+  claim result.size == bands
+
   var steps = List.filled(bands, 0.0), at_least_as_long = 0.0
   for length in reverse 1..by_length.size {
     at_least_as_long += F64(by_length[length])

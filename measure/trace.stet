@@ -68,6 +68,9 @@ pub fn Trace.suggest(self, initial_keys: Size? = none) -> Plan {
   claim result.phases.size == 1 and result.phases[0].mix == @counts
   claim result.phases[0].operations == @counts.total()
 
+  // Only insertions say anything of age.
+  claim if @counts.inserts == 0 { not result.phases[0].uses_age() }
+
   standings = if @counts.inserts > 0 { age.standings(@touches, @keys.size) } else { [] }
   var suggestion = @newest_first_plan(initial_keys, standings) else @ring_plan(initial_keys)
   suggestion.phases[0].victims = age.victims(@touches, standings)
@@ -76,7 +79,10 @@ pub fn Trace.suggest(self, initial_keys: Size? = none) -> Plan {
 
 // Returns none unless the trace clearly favors its latest insertions.
 fn Trace.newest_first_plan(self, initial_keys: Size?, standings: [Standing]) -> Plan? {
-  if @counts.inserts == 0 { return none }
+  proved require age.are_possible(standings)
+  proved require standings.is_empty() or standings.size == @touches.size
+
+  if standings.is_empty() { return none }
 
   shares = repeats.draw_shares(@touches, @touches.size, standings)
   keys = initial_keys else @estimate_initial_keys(shares)
