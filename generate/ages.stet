@@ -157,7 +157,6 @@ fn forget(edit nodes: Map<Span, Node>, span: Span, key: Int) {
   var inner = span
   loop {
     invariant is_inside(inner, span) and agree_outside(old nodes, nodes, span)
-    invariant inner == span or not nodes.has(span)
     decreases nodes.size
 
     some(:halved(_)) = nodes.swap_remove(inner) else return
@@ -187,9 +186,7 @@ fn step_over(deleted: [Int], start: Size) -> Int {
   claim is_cut(deleted, result - start, result) and is_cut(deleted, result - start, result + 1)
 
   var key: Int = start
-  for at, gap in deleted {
-    invariant key == start + at and every passed in 0..at { deleted[passed] < key }
-
+  for gap in deleted {
     if gap > key { break }
     key += 1
   }
@@ -225,8 +222,6 @@ pub proof fn Ages.counts_rise(self) {
   claim every low: Int, high: Int {
     if 0 <= low < high { @count_older(low) + Int(@has(low)) <= @count_older(high) }
   }
-
-  survivors_rise(@gone)
 }
 
 spec fn survivors_below(gone: [Int], key: Int) -> Int {

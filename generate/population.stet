@@ -63,7 +63,6 @@ pub fn Population.nth_newest(self, rank: Int) -> Int {
   claim @count_from(result + 1) == rank - 1
 
   ages = @ages else panic("ages are kept for any plan that uses them")
-  proof ages.counts_rise()
   key = ages.key_at(@size - rank)
   proof @survivors_are_live(ages, key + 1)
   key

@@ -85,8 +85,6 @@ proof fn cut_counts_survivors(gone: [Int], span: Span, keys: [Int], cut: Int, bo
 
   if bound > span.first {
     cut_counts_survivors(gone, span, keys, cut - Int(gone.has(bound - 1)), bound - 1)
-  } else {
-    prove if cut > 0 { keys[0] < bound }
   }
 }
 
@@ -99,8 +97,6 @@ proof fn list_counts_survivors(gone: [Int], span: Span, keys: [Int]) {
     if lists(gone, span, keys) and span.first <= bound <= span.end and is_cut(keys, cut, bound) {
       survivors_below(gone, bound) == survivors_below(gone, span.first) + bound - span.first - cut
     }
-  } by {
-    cut_counts_survivors(gone, span, keys, cut, bound)
   }
 }
 
@@ -110,7 +106,6 @@ proof fn list_splits(gone: [Int], span: Span, keys: [Int], cut: Int) {
   claim 0 <= survivors_in(gone, span.older_half())
   claim survivors_in(gone, span.older_half()) == span.older_half().size() - cut
 
-  survivors_rise(gone)
   cut_counts_survivors(gone, span, keys, cut, span.middle())
 }
 
@@ -199,10 +194,7 @@ proof fn deletion_moves_down(
       is_right(last, gone + [key], whole)
     }
   } by {
-    prove not is_inside(span, half) and not is_inside(span, rest)
     other_nodes_are_ignored(nodes, last, gone + [key], rest)
-    prove identical(last.get(span), edited.get(span))
-    prove is_right(last, gone + [key], span)
     edit_is_finished(nodes, last, gone + [key], whole, span)
   }
 }
