@@ -1,6 +1,6 @@
 # workloads
 
-A Stet package that generates reads, writes and deletions for benchmarks, over a changing set of keys. Popularity follows Zipf's law, hot spots drift, and keys come back at distances that you choose. It can also measure a real trace and suggest settings that imitate it.
+A Stet package that generates reads, writes and deletions for benchmarks, over a changing set of keys. Popularity follows Zipf's law, hot spots drift or follow the newest keys, and keys come back at distances that you choose. It can also measure a real trace and suggest settings that imitate it.
 
 Add it to your project with `stet add PATH/TO/THIS/FOLDER bench/workloads`. [demo/main.stet](demo/main.stet) is a program to start from, which benchmarks a cache. To see it run:
 
@@ -36,14 +36,42 @@ Keys are Ints. Load keys 0 to `initial_keys - 1` into your store first, or start
 | `Phase.operations` | Exactly how many operations the phase emits | |
 | `Phase.mix` | A weight for each kind. They needn't add up to 100 | |
 | `Phase.skew` | The key of rank r is drawn in proportion to 1 / r^skew. 0 is uniform, and about 1 is typical | |
+| `Phase.ranking` | Ranks go around a `:ring` of keys from the hot spots, or `:newest_first` | `:ring` |
 | `Phase.repeat` | With this `chance`, a read or update names a key that was last touched from `nearest` to `farthest` operations ago | None |
-| `Phase.drift` | After every `period` operations, the `step` hottest keys go cold and the rest move up | None |
-| `Phase.victims` | Deletions pick `:any_key` or `:popular_keys` | `:any_key` |
+| `Phase.drift` | After every `period` operations, the `step` hottest keys go cold and the rest move up. Only the ring can drift | None |
+| `Phase.victims` | Deletions pick `:any_key`, `:popular_keys` or the `:oldest_key` | `:any_key` |
 | `Phase.fallback` | What replaces an operation that needs a key `when_empty`, and an insertion `when_full` | `:insert`, `:update` |
 
 A fallback says what it `replaces`, and a repeat gives its distance in `repeated`. `workload.tallies` counts both for each phase, along with the repeats that found no key and were drawn by popularity instead. Look at that count if `farthest` is far more than the number of keys in use, since most repeats then find none. `is_live(key)`, `live_count()` and `remaining(phase)` tell you where the stream stands.
 
 There's no table of keys, so a trillion start as quickly as ten. Memory grows only with insertions, deletions and the farthest repeat. An operation took 50 to 250 ns in [test/scale.stet](test/scale.stet).
+
+## Feeds, logs and queues
+
+These read what was just written, and delete what's oldest.
+
+```stet
+import bench/workloads { Fallback, Mix, Phase, Plan, Workload }
+
+fn main() {
+  feed = Phase {
+    operations: 1000,
+    mix: Mix { reads: 90, inserts: 10 },
+    skew: 0.99,
+    ranking: :newest_first,
+    victims: :oldest_key,
+    fallback: Fallback { when_full: :delete },  // A full feed expires its oldest post.
+  }
+
+  for operation in Workload(Plan { initial_keys: 100_000, capacity: 100_000, phases: [feed] }) {
+    Console.print("{operation.kind} post/{operation.key}")
+  }
+}
+```
+
+Keys are as old as their insertions, over the whole stream, and key 0 is the oldest. Reads and updates don't renew a key. Under `:newest_first`, rank r is the r-th newest live key at that moment, whatever the hot spots. The ring keeps its own rules meanwhile, and a later phase can return to it. A newest-first phase with a drift is refused as `drift_without_ring`. `:oldest_key` works under either ranking.
+
+If any phase has either setting, the whole stream keeps an index of its deletions. A trillion keys still start at once, an operation's time grows only with the logarithm of the plan's keys and operations, and the index stays small while few keys are live. A feed's operation took 200 to 500 ns, or about 1,000 ns with a million deletions scattered over a trillion keys.
 
 ## Measuring a trace
 
@@ -62,7 +90,7 @@ fn main() {
 }
 ```
 
-`counts`, `distinct_keys()` and `repeats_within(n)` are exact. `suggest` returns a plan of one phase, with the trace's own length and mix, and estimates of its keys, skew, repeats and drift. Measure each phase of a trace separately, and give it tens of thousands of operations. It takes about a second and 65 MB for each million, or over twice that memory if all their keys differ.
+`counts`, `distinct_keys()` and `repeats_within(n)` are exact. `suggest` returns a plan of one phase, with the trace's own length and mix, and estimates of its keys, ranking, skew, repeats, drift and deletions. Measure each phase of a trace separately, and give it tens of thousands of operations. It takes about a second and 65 MB for each million, or over twice that memory if all their keys differ. A trace with insertions can take about 60% longer, and 25 MB more for each million.
 
 The estimates are a starting point, and have these limits:
 - The number of keys comes out low when the trace is skewed and misses most of them, or when insertions far outnumber them. A scan that never comes back to a key looks like a sample of a huge store, so pass `initial_keys` for one.
@@ -72,7 +100,25 @@ The estimates are a starting point, and have these limits:
 - Repeats can be missed under a steep skew, which then comes out low.
 - A repeat's `chance` is the share that the trace shows. The imitation has fewer if its own repeats often find no key, as with many misses and a narrow range of distances.
 - Gradual drift is suggested as occasional jumps or as repeats, and a store that grows or turns over can pass for slow drift.
-- `hot_spots`, `capacity`, `victims` and a drift's `step` aren't estimated. The step is the square root of the number of keys.
+- `hot_spots`, `capacity`, deletions of `:popular_keys` and a drift's `step` aren't estimated. The step is the square root of the number of keys.
+
+### Age in a trace
+
+A key is as old as its latest insertion in the trace, whatever its name. So only keys that the trace has inserted, and not since deleted, have a known rank by age. A trace with no insertions gets neither of these settings.
+
+**Oldest first** is suggested if at least 100 deletions name such a key, and at least 95% of those name the oldest one. A trace that ends before its own insertions expire doesn't show it.
+
+**Newest first** is suggested if Zipf's law by age fits the reads and updates, with a skew of at least 0.25. Repeats that the ranks don't explain are set aside, and the skew is the one that makes the known ranks likeliest. It fits if:
+- it makes those ranks a million times as likely as no skew does,
+- the newest tenth of the inserted keys get at least half of the reads and updates that it predicts for them, and
+- no key gets over twice what it predicts for rank 1.
+
+The suggestion then has that skew, those repeats and no drift. The test has these limits:
+- It misses a skew so mild, or a store so large, that few reads name inserted keys. With a billion keys, that can be a skew of 0.7. Pass `initial_keys` for a huge store, since a low estimate predicts too much for the newest keys.
+- It misses a feed that also has one key that's always far hotter than the newest.
+- It can't tell why new keys are favored. A ring can pass if its hot spot stays near the newest keys, if deletions keep handing its hot ranks to new keys, as those of `:popular_keys` do, or if it has many insertions and many repeats.
+- Only inserted keys set the skew. If other keys get more reads than the law gives them, the imitation is easier to cache than the trace.
+- Repeats are missed at distances where they don't about double the reads that the ranks explain, as with far repeats in a small store. The skew then comes out low. Many near repeats among many insertions make it come out high, and a skew as steep as 3 can bring up to about 15% of repeats that aren't there.
 
 ## What's proved, and what's tested
 
@@ -82,18 +128,20 @@ These are proved for every valid plan and every seed ([proved.stet](proved.stet)
 - Every operation is of the kind that was drawn from its phase's mix, or is the declared fallback because that kind was impossible. Each replacement is marked and counted, even if the mix has the fallback's kind too.
 - An operation that's marked as a repeat names a key that was last touched at exactly its distance, which is from `nearest` to `farthest`. The tallies count those, and the ones marked `not_found`. That the search finds repeats at all is only tested.
 - Every other read or update, and a deletion of `:popular_keys`, takes its rank from the Zipf sampler, which is given the phase's skew and the current number of live keys. That the sampler follows Zipf's law is only tested.
+- Under newest first, the key that's picked for rank r has exactly r − 1 newer live keys. An oldest-first deletion leaves no older key live, even as a fallback.
 - The hottest place in the ring of ranks moves by `step` after each `period` of a phase. It otherwise stays put, unless deletions remove that place. Which keys fill the ring's places is only tested.
 - The live keys never exceed the capacity.
 - `next` never panics. That it returns isn't proved, since a Zipf draw retries at random until it's accepted.
 
 These are proved for every plan:
 - `Workload(…)` refuses exactly the plans that break `Plan.is_valid` in [plan.stet](plan.stet). Which problem it reports is only tested.
-- Setting up the live keys and the record of recent touches allocates no memory, however many keys or however far the repeats.
+- Setting up the live keys and the record of recent touches allocates no memory, however many keys or however far the repeats, and with the index of ages too. Only a plan that uses ages keeps that index.
 
 These are proved for every trace of Text or Int keys ([measure/trace.stet](measure/trace.stet)). Other types of key run the same code, but aren't covered by these proofs:
 - `record`, `repeats_within` and `suggest` never panic, and `suggest` always returns.
 - `counts` is exact, and the suggested plan has one phase, with the trace's own length and mix.
-- `Workload(…)` accepts that plan, unless the `initial_keys` that you passed and the trace's length add up to more than 2^53. This says nothing of how good the estimates are, since the code keeps each one within its range.
+- A trace with no insertions is never given newest first, or oldest-first deletions.
+- `Workload(…)` accepts the suggested plan, unless the `initial_keys` that you passed and the trace's length add up to more than 2^53. This says nothing of how good the estimates are, since the code keeps each one within its range.
 
 The proofs assume that memory doesn't run out, and rely on the claims of Stet's own libraries.
 
@@ -101,6 +149,8 @@ These are only tested:
 - The shares of the mix, the ranks, the repeats and their distances, and which keys misses and other deletions pick.
 - Where the hot spots start, and that an insertion takes the next unused number.
 - That a plan and seed give the same stream as in earlier versions. [tests/pinned.tests](tests/pinned.tests) pins a sample of streams. Skewed streams over more than 2^44 live keys differ from those of versions before 2027-01-08. Run it after you change your version of Stet too, which doesn't promise to keep the results of `Rng.between` and `Rng.chance`.
-- That streams over about 2^53 keys run as smaller ones do, and the memory that a stream uses after it starts.
+- That streams over about 2^53 keys run as smaller ones do, and the time and memory that a stream uses after it starts.
+- That adding phases to a plan's end leaves the earlier operations alone.
 - `distinct_keys()` and `repeats_within(n)`, against a plain search.
+- A trace's ranks by age, against a plain list, and when the two settings of age are suggested.
 - The estimates, on generated and hand-made traces, and not yet on one from a real system.
