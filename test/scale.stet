@@ -23,9 +23,11 @@ fn main() {
     }
   }
 
-  check_scattered_deletions()
   check_suggestion(Plan { initial_keys: 1_000_000, phases: [everything] })
   check_feed_suggestion(Plan { initial_keys: 10_000, phases: [feed] })
+
+  // This has a time limit, so it goes last, when fewer other tests are using the machine.
+  check_scattered_deletions()
 }
 
 fn time_stream(name: Str, plan: Plan) {
