@@ -1,7 +1,8 @@
 # Notes
 
 ## Open questions
-None.
+- Should a scatter be accepted if only an unlikely seed would outgrow it? Its keys come around again after range / gcd(stride, range) numbers, which would break rules 1 and 2. A stream can't stop early (rule 3), so a plan is judged by its worst case, and a phase with 1% insertions needs as much room as one with nothing else.
+- Should misses fit in a tighter range? Their numbers go up to twice those used so far, so a million keys in a range of a million can't have any, even after deletions. The alternative is to give such a miss another number than it has without the scatter.
 
 ## Rules that must always hold
 1. A read, an update or a deletion names a key that my store holds, unless it's marked as a miss. A miss names a key that my store doesn't hold.
@@ -16,6 +17,8 @@ None.
 10. An oldest-first deletion never leaves an older key live.
 11. Adding phases to my plan's end never changes the earlier phases' operations.
 12. An operation's time doesn't grow in proportion to the keys or the deletions so far. While few keys are live, memory doesn't grow with the stream's length.
+13. With a scatter, every operation's key is from 0 to range − 1.
+14. A plan without a scatter gives the stream that it gave before there were scatters, at the same cost.
 
 ## Other rules
 - A write is an update of a live key or an insertion of a new one.
@@ -32,5 +35,7 @@ None.
 - A fallback that would itself be impossible is refused with the plan.
 - A newest-first phase is refused with any drift, even one whose step is 0 or whose period it never reaches.
 - A plan's initial keys and operations add up to at most 2^53, because ranks are drawn as floats. Above about 10^14 keys, rounding skips some of the coldest ranks.
+- A scatter is refused if an insertion's number could come around to an earlier key, even one that's sure to have been deleted by then.
+- A miss that's a fallback for an empty store needs no room in a scatter, since any key will do.
 - A trace believes each operation's kind, even if it contradicts earlier ones.
 - A trace's key is as old as its latest insertion there, even if it was already live. One that the trace hasn't inserted, or has deleted since, counts as older than all the rest.
