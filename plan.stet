@@ -1,11 +1,13 @@
 // The settings that describe a workload, and what makes them valid.
 import ./mix { Kind, Mix }
+import ./scatter { Scatter }
+import ./usage
 
 // Ranks are drawn as F64s, which can't tell larger whole numbers apart.
 pub const key_limit = 1 << 53
 
 pub data Plan {
-  // Keys 0 to initial_keys - 1 are live at the start. Insertions carry on from there.
+  // The keys numbered 0 to initial_keys - 1 are live at the start. Insertions carry on from there.
   initial_keys: Size = 0,
 
   // The most keys that may be live at once. With that many, an insertion is impossible.
@@ -15,6 +17,9 @@ pub data Plan {
   hot_spots: Size = 1,
 
   phases: List<Phase>,
+
+  // Without one, a key is its own number. Ranks, hot spots, drift and age go by the numbers.
+  scatter: Scatter? = none,
 }
 
 pub data Phase {
@@ -69,6 +74,10 @@ pub table Problem     | message: Str {
   bad_drift           | "a drift's period must be at least 1"
   impossible_fallback | "when_empty can't need a live key, and when_full can't be an insertion"
   drift_without_ring  | "a newest-first phase can't have a drift"
+  bad_scatter_stride  | "a scatter's stride must be from 1 to 2^53"
+  bad_scatter_range   | "a scatter's range must be from 1 to 2^53"
+  scatter_too_small   | "a scatter's range must hold the initial keys, and all possible insertions and misses"
+  scatter_collides    | "a scatter's stride and range share a factor, which leaves too few different keys"
 }
 
 InvalidPlan is Shown {
@@ -100,6 +109,13 @@ internal spec fn Plan.is_valid(self) -> Bool {
   (@capacity else room) >= room
     and 1 <= @hot_spots <= room
     and @initial_keys + @phases.sum(phase => i128(phase.operations)) <= 1 << 53
+    and (if @scatter is some(Scatter { stride, range }) {
+      1 <= stride <= 1 << 53
+        and 1 <= range <= 1 << 53
+        and usage.numbers_needed(self) <= range / stride.gcd(range)
+    } else {
+      true
+    })
     and every phase in @phases { phase.is_valid() }
 }
 
@@ -122,6 +138,14 @@ fn Plan.problem(self) -> Problem? {
   if @capacity is some(capacity) and capacity < max(@initial_keys, 1) { return :capacity_too_small }
   if not (1 <= @hot_spots <= max(@initial_keys, 1)) { return :bad_hot_spots }
   if @most_keys() > key_limit { return :too_many_keys }
+  if @scatter is some(settings) {
+    if not (1 <= settings.stride <= key_limit) { return :bad_scatter_stride }
+    if not (1 <= settings.range <= key_limit) { return :bad_scatter_range }
+
+    needed = usage.numbers_needed(self)
+    if settings.range < needed { return :scatter_too_small }
+    if settings.distinct_keys() < needed { return :scatter_collides }
+  }
 
   none
 }

@@ -8,6 +8,7 @@ import ./generate/workload
 import ./measure/trace
 import ./mix
 import ./plan
+import ./scatter
 
 // Describing a workload.
 pub type Plan = plan.Plan
@@ -18,6 +19,7 @@ pub type Repeat = plan.Repeat
 pub type Drift = plan.Drift
 pub type Victims = plan.Victims
 pub type Fallback = plan.Fallback
+pub type Scatter = scatter.Scatter
 pub type InvalidPlan = plan.InvalidPlan
 pub type Problem = plan.Problem
 

@@ -1,6 +1,9 @@
 // Turns a plan into a stream of operations.
+//
+// The other modules here know a key only by its number. A scatter is applied on the way out.
 import ../mix { Kind, Mix }
 import ../plan { Drift, Fallback, InvalidPlan, Phase, Plan }
+import ../scatter { Numbering }
 import ./picker { Picker, Repeated }
 import ./population { Population }
 
@@ -27,6 +30,7 @@ pub type Workload {
   phase: Size,
   population: Population,
   picker: Picker,
+  numbering: Numbering?,
 }
   claim @plan.is_valid()
   claim @tallies.size == @plan.phases.size and @phase <= @tallies.size
@@ -71,12 +75,21 @@ pub fn Workload.new(take plan: Plan, seed: Int = 0) -> Workload fails InvalidPla
     phase: 0,
     population: Population(plan.initial_keys, plan.hot_spots, most_keys),
     picker: Picker(plan.phases, seed),
+    numbering: plan.scatter.map(settings => Numbering(settings)),
     plan,
   }
 }
 
+// The key that has this number. A store starts with those of 0 to initial_keys - 1.
+pub fn Workload.key_of(self, number: Int) -> Int {
+  if @numbering is some(numbering) { numbering.key_of(number) } else { number }
+}
+
 // Whether a store would hold this key after the operations so far.
-pub fn Workload.is_live(self, key: Int) -> Bool { @population.has(key) }
+pub fn Workload.is_live(self, key: Int) -> Bool {
+  numbering = @numbering else return @population.has(key)
+  numbering.number_of(key) is some(number) and @population.has(number)
+}
 
 pub fn Workload.live_count(self) -> Size { @population.size }
 
@@ -149,23 +162,23 @@ pub Workload is Iterator {
     wanted = @picker.kind(phase.mix)
     replacement = @replacement(wanted, phase.fallback)
     kind = replacement else wanted
-    (key, repeated) = @picker.key(kind, phase, @population)
+    (number, repeated) = @picker.key(kind, phase, @population)
     match kind {
       :insert => @population.insert()
-      :delete => @population.delete(key)
+      :delete => @population.delete(number)
       :read | :update | :read_miss | :delete_miss => {}
     }
 
     operation = Operation {
       kind,
-      key,
+      key: @key_of(number),
       phase: @phase,
       replaces: replacement.map(_ => wanted),
       repeated,
     }
 
     @tallies[@phase].count(operation)
-    @picker.remember(kind, key)
+    @picker.remember(kind, number)
     @picker.move_hot_spots(phase.drift, @tallies[@phase].emitted.total(), @population.size)
     operation
   }

@@ -1,7 +1,7 @@
 // Checks the exact rules from a user's side.
 import workloads {
-  Drift, Fallback, InvalidPlan, Kind, Mix, Operation, Phase, Plan, Ranking, Repeat, Tally, Victims,
-  Workload,
+  Drift, Fallback, InvalidPlan, Kind, Mix, Operation, Phase, Plan, Ranking, Repeat, Scatter, Tally,
+  Victims, Workload,
 }
 
 // Small numbers make a store that's often empty or full.
@@ -168,6 +168,46 @@ test "adding phases to a plan's end doesn't change the earlier operations" (
   longer = Plan { ..plan, phases: plan.phases + later.map(small => small.phase()) }
   stream = Workload(plan, seed).list()
   expect Workload(longer, seed).list()[..stream.size] == stream
+}
+
+test "the tightest scatter that's accepted renames the keys, and a plain store still agrees" (
+  initial_keys: Few,
+  room: Few?,
+  spots: Few,
+  smalls: [SmallPhase; 3],
+  gap: u8,
+  seed: Int,
+) {
+  capacity = room.map(extra => Size(max(initial_keys + extra, 1)))
+  phases = smalls.map(small => SmallPhase { ..small, operations: small.operations % 12 }.phase())
+  plan = Plan { initial_keys, capacity, hot_spots: 1 + spots % max(initial_keys, 1), phases }
+  stride = Int(gap) % 40 + 1
+  var plain = Workload(plan, seed), workload = with_tightest_scatter(plan, stride, seed)
+  range = workload.plan.scatter?.range else panic("the scatter was lost")
+  var store = Set<Int>()
+  for number in 0..initial_keys { expect store.add(workload.key_of(number)) }
+  while plain.next() is some(original) {
+    key = original.key * stride % range
+    expect workload.next() == Operation { ..original, key }
+    match original.kind {
+      :read | :update => expect store.has(key)
+      :insert => expect store.add(key)
+      :delete => expect store.swap_remove(key)
+      :read_miss | :delete_miss => expect not store.has(key)
+    }
+
+    for other in -1..=range + 1 { expect workload.is_live(other) == store.has(other) }
+  }
+
+  expect workload.next() is none and workload.tallies == plain.tallies
+}
+
+fn with_tightest_scatter(plan: Plan, stride: Int, seed: Int) -> Workload {
+  for range in 1..=100 * stride {
+    return Workload(Plan { ..plan, scatter: Scatter { stride, range } }, seed) catch _ { continue }
+  }
+
+  panic("no range was accepted")
 }
 
 test "deletions that outlast the keys become the declared misses" {

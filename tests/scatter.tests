@@ -1,0 +1,87 @@
+// Checks streams whose keys are scattered.
+import workloads { Drift, InvalidPlan, Mix, Phase, Plan, Problem, Scatter, Workload }
+
+// This skew is so steep that only rank 1 is ever drawn.
+const reading = Phase { operations: 1, mix: Mix { reads: 1 }, skew: 100.0 }
+const newest = Phase { ..reading, ranking: :newest_first }
+const inserting = Phase { ..reading, mix: Mix { inserts: 1 } }
+const small = Scatter { stride: 37, range: 100 }
+
+fn run(edit workload: Workload) -> Text {
+  var lines = List<Text>()
+  while workload.next() is some(operation) { lines.push("{operation.kind} {operation.key}") }
+  lines.join(", ")
+}
+
+test "keys are loaded, named and looked up in their scattered form, and age goes by number" {
+  expiring = Phase { ..reading, operations: 3, mix: Mix { deletes: 1 }, victims: :oldest_key }
+  phases = [Phase { ..inserting, operations: 2 }, expiring, newest]
+  var workload = Workload(Plan { initial_keys: 5, phases, scatter: small }, each(0..5))
+  expect List.filled_by(5, number => workload.key_of(number)) == [0, 37, 74, 11, 48]
+  expect run(edit workload) == "insert 85, insert 22, delete 0, delete 37, delete 74, read 22"
+  for key in -100..=200 { expect workload.is_live(key) == (key is 11 | 22 | 48 | 85) }
+}
+
+test "without a scatter, a key is its own number" {
+  workload = Workload(Plan { initial_keys: 5, phases: [] })
+  expect List.filled_by(5, number => workload.key_of(number)) == [0, 1, 2, 3, 4]
+}
+
+test "drift goes by number" {
+  phase = Phase { ..reading, operations: 6, drift: Drift { period: 2, step: 3 } }
+  workload = Workload(Plan { initial_keys: 10, phases: [phase], scatter: small }, each(0..5))
+  expect (take workload).map(operation => operation.key) == [0, 0, 11, 11, 22, 22]
+}
+
+test "keys are exact when a number times the stride is far beyond an Int" {
+  scatter = Scatter { stride: 5_566_755_282_872_655, range: 1 << 53 }
+  plan = Plan { initial_keys: 1_000_000_000_000, phases: [newest, inserting], scatter }
+  var workload = Workload(plan, each(0..5))
+  expect workload.next() is some(first)
+    and first.kind is :read
+    and first.key == 2_492_810_080_028_337
+  expect not workload.is_live(8_059_565_362_900_992)
+  expect run(edit workload) == "insert 8059565362900992"
+  expect workload.is_live(8_059_565_362_900_992)
+}
+
+test "a stride and a range are each from 1 to 2^53" {
+  ends = Scatter { stride: each(1, 1 << 53), range: each(1, 1 << 53) }
+  _ = Workload(Plan { initial_keys: 1, phases: [reading], scatter: ends })
+
+  bad = each(Int.min_value(), -1, 0, (1 << 53) + 1, Int.max_value())
+  (scatter, problem) = each(
+    (Scatter { ..ends, stride: bad }, Problem.bad_scatter_stride),
+    (Scatter { ..ends, range: bad }, Problem.bad_scatter_range),
+  )
+
+  plan = Plan { initial_keys: 1, phases: [reading], scatter }
+  expect Workload(plan) fails InvalidPlan { problem: problem, phase: none }
+}
+
+test "a scatter needs different keys for the initial ones, the insertions and the misses" {
+  (mix, most_keys) = each(
+    (Mix { reads: 1, updates: 1, deletes: 1 }, 100),
+    (Mix { reads: 99, inserts: 1 }, 90),
+    (Mix { read_misses: 1 }, 50),
+    (Mix { inserts: 1, delete_misses: 1 }, 41),
+  )
+
+  // Each of these has 100 different keys.
+  (scatter, problem) = each(
+    (small, Problem.scatter_too_small),
+    (Scatter { stride: 370, range: 1000 }, Problem.scatter_collides),
+  )
+
+  plan = Plan {
+    initial_keys: most_keys,
+    phases: [Phase { ..reading, operations: 10, mix }],
+    scatter,
+  }
+
+  expect Workload(plan).count() == 10
+  expect Workload(Plan { ..plan, initial_keys: most_keys + 1 }) fails InvalidPlan {
+    problem: problem,
+    phase: none,
+  }
+}
