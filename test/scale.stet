@@ -1,5 +1,5 @@
 // Runs large workloads through an optimized build, checks them, and prints how long they take.
-import workloads { Drift, Mix, Phase, Plan, Repeat, Trace, Workload }
+import workloads { Drift, Mix, Phase, Plan, Repeat, Scatter, Trace, Workload }
 
 const operations = 2_000_000
 const reading = Phase { operations, mix: Mix { reads: 1 }, skew: 1.0 }
@@ -23,6 +23,7 @@ fn main() {
     }
   }
 
+  check_largest_scatter()
   check_suggestion(Plan { initial_keys: 1_000_000, phases: [everything] })
   check_feed_suggestion(Plan { initial_keys: 10_000, phases: [feed] })
 
@@ -43,6 +44,22 @@ fn check_keys(plan: Plan) {
     is_live = changed.get(operation.key) else (0 <= operation.key < plan.initial_keys)
     if is_live != (operation.kind is :read | :update | :delete) { panic("wrong key: {operation}") }
     if operation.kind is :insert | :delete { changed[operation.key] = not is_live }
+  }
+}
+
+// Misses need as many numbers again as the keys do, so this plan fills the largest range.
+fn check_largest_scatter() {
+  scatter = Scatter { stride: 5_566_755_282_872_655, range: 1 << 53 }
+  plan = Plan { initial_keys: (1 << 52) - operations + 1, hot_spots: 7, phases: [everything] }
+  time_stream("everything, scattered", Plan { ..plan, scatter })
+
+  var scattered = Workload(Plan { ..plan, scatter })
+  for original in Workload(plan) {
+    key = (original.key *% scatter.stride) & (scatter.range - 1)
+    if scattered.next()?.key != key { panic("wrong key for {original}") }
+    if scattered.is_live(key) != (original.kind is :read | :update | :insert) {
+      panic("is_live is wrong after {original}")
+    }
   }
 }
 

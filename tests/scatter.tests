@@ -1,5 +1,8 @@
 // Checks streams whose keys are scattered.
-import workloads { Drift, InvalidPlan, Mix, Phase, Plan, Problem, Scatter, Workload }
+import lru
+import workloads {
+  Drift, InvalidPlan, Mix, Operation, Phase, Plan, Problem, Repeat, Scatter, Trace, Workload,
+}
 
 // This skew is so steep that only rank 1 is ever drawn.
 const reading = Phase { operations: 1, mix: Mix { reads: 1 }, skew: 100.0 }
@@ -31,6 +34,59 @@ test "drift goes by number" {
   phase = Phase { ..reading, operations: 6, drift: Drift { period: 2, step: 3 } }
   workload = Workload(Plan { initial_keys: 10, phases: [phase], scatter: small }, each(0..5))
   expect (take workload).map(operation => operation.key) == [0, 0, 11, 11, 22, 22]
+}
+
+test "a scatter changes nothing but the keys" {
+  mix = Mix { reads: 1, updates: 1, inserts: 1, deletes: 1, read_misses: 1, delete_misses: 1 }
+  phase = Phase {
+    operations: 10_000,
+    mix,
+    skew: 0.99,
+    repeat: Repeat { chance: 0.3, farthest: 50 },
+  }
+
+  plan = Plan { initial_keys: 1000, hot_spots: 4, phases: [phase] }
+  scatter = Scatter { stride: 2_654_435_761, range: 1 << 32 }
+  seed = each(0..3)
+  var plain = Workload(plan, seed), scattered = Workload(Plan { ..plan, scatter }, seed)
+  while plain.next() is some(original) {
+    key = original.key * 2_654_435_761 % (1 << 32)
+    expect scattered.next() == Operation { ..original, key }
+  }
+
+  expect scattered.next() is none and scattered.tallies == plain.tallies
+}
+
+test "a page cache hits less often on scattered keys" {
+  phase = Phase { ..reading, operations: 100_000, skew: 0.99 }
+  plan = Plan { initial_keys: 1_000_000, phases: [phase] }
+  scatter = Scatter { stride: 618_033, range: 1_000_000 }
+  seed = each(0..3)
+  expect 20_800 <= page_hits(Plan { ..plan, scatter }, seed) <= 22_800
+  expect 55_500 <= page_hits(plan, seed) <= 57_500
+}
+
+fn page_hits(plan: Plan, seed: Int) -> Int {
+  var cache = lru.Lru<Int, ()>.new(100, 100), hits = 0
+  for operation in Workload(plan, seed) {
+    page = operation.key / 100
+    if cache.get(page) is none { _ = cache.put(page, (), 1) } else { hits += 1 }
+  }
+
+  hits
+}
+
+test "a scattered trace gets the same suggestion, with no scatter" {
+  phase = Phase { operations: 5000, mix: Mix { reads: 9, inserts: 1 }, skew: 1.0 }
+  plan = Plan { initial_keys: 1000, phases: [phase] }
+  suggestion = suggestion_for(Plan { ..plan, scatter: Scatter { stride: 6181, range: 10_000 } })
+  expect suggestion.scatter is none and suggestion == suggestion_for(plan)
+}
+
+fn suggestion_for(plan: Plan) -> Plan {
+  var log = Trace<Int>()
+  for operation in Workload(plan) { log.record(operation.kind, operation.key) }
+  log.suggest()
 }
 
 test "keys are exact when a number times the stride is far beyond an Int" {
