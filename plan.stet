@@ -103,7 +103,18 @@ internal fn Plan.most_keys(self) -> i128 {
   @initial_keys + @phases.sum(phase => i128(phase.operations))
 }
 
+internal spec fn Plan.key_of(self, number: Int) -> Int {
+  if @scatter is some(settings) { settings.key_of(number) } else { number }
+}
+
+// Whether a store holds this key before the first operation.
+internal spec fn Plan.starts_with(self, key: Int) -> Bool {
+  settings = @scatter else return 0 <= key < @initial_keys
+  any number in 0..@initial_keys { settings.key_of(number) == key }
+}
+
 // These say what's valid without calling the checks below, so that a slip in a check shows.
+// They do share numbers_needed, which has claims of its own.
 internal spec fn Plan.is_valid(self) -> Bool {
   room = max(@initial_keys, 1)
   (@capacity else room) >= room

@@ -3,32 +3,39 @@
 import ./workloads { Kind, Operation, Plan, Trace, Workload }
 
 // Whether a store holds a key after a stream. It knows nothing of how the package tracks keys.
-spec fn holds(initial_keys: Int, stream: [Operation], key: Int) -> Bool {
-  last = stream.last() else return 0 <= key < initial_keys
+spec fn holds(plan: Plan, stream: [Operation], key: Int) -> Bool {
+  last = stream.last() else return plan.starts_with(key)
   if last.key == key and last.kind is :insert { return true }
   if last.key == key and last.kind is :delete { return false }
-  holds(initial_keys, stream[..stream.size - 1], key)
+  holds(plan, stream[..stream.size - 1], key)
 }
 
-spec fn names_right_keys(initial_keys: Int, stream: [Operation]) -> Bool {
+spec fn names_right_keys(plan: Plan, stream: [Operation]) -> Bool {
   last = stream.last() else return true
   earlier = stream[..stream.size - 1]
-  holds(initial_keys, earlier, last.key) == (last.kind is :read | :update | :delete)
-    and names_right_keys(initial_keys, earlier)
+  holds(plan, earlier, last.key) == (last.kind is :read | :update | :delete)
+    and names_right_keys(plan, earlier)
 }
 
 // Reads, updates and deletions find their keys in the store, and insertions and misses don't.
 pub fn store_accepts_stream(plan: Plan, seed: Int) -> List<Operation> {
-  claim if succeeds { names_right_keys(plan.initial_keys, result) }
+  claim if succeeds { names_right_keys(plan, result) }
 
   var workload = Workload(plan, seed), stream = List<Operation>()
   loop {
-    invariant every key: Int {
-      workload.is_live(key) == holds(plan.initial_keys, stream, key)
-    }
+    invariant every key: Int { workload.is_live(key) == holds(plan, stream, key) }
 
     stream.push(workload.next() else return stream)
   }
+}
+
+// Loading a store never gives it the same key twice.
+pub fn keys_to_load_differ(plan: Plan, first: Size, second: Size) -> Bool {
+  require first < second < plan.initial_keys
+  claim if succeeds { result }
+
+  workload = Workload(plan)
+  workload.is_live(workload.key_of(first)) and workload.key_of(first) != workload.key_of(second)
 }
 
 // Each phase emits exactly its stated number of operations.
@@ -100,7 +107,7 @@ pub fn repeats_are_exact(plan: Plan, seed: Int) -> List<Operation> {
     invariant identical(workload.plan, plan) and has_true_repeats(plan, stream)
     invariant workload.remembered() <= stream.size
     invariant every at in stream.size - workload.remembered()..stream.size {
-      touched_by(stream[at]) == workload.touched_at(stream.size - at)
+      workload.remembers(stream.size - at, touched_by(stream[at]))
     }
 
     operation = workload.next() else return stream

@@ -42,6 +42,7 @@ pub fn Picker.key(edit self, kind: Kind, phase: Phase, population: Population) -
 
   claim population.has(result.0) == kind.needs_live_key
   claim if kind is :insert { result.0 == population.next_key }
+  claim if kind.is_miss { 0 <= result.0 < max(2 * population.next_key, 1) }
 
   // Reads and updates are repeats with the phase's chance, and nothing else ever is.
   claim if kind is :read | :update and phase.repeat is some(repeat) {

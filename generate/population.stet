@@ -45,6 +45,8 @@ pub fn Population.new(size: Size, hot_spots: Size = 1, most_keys: Size? = none) 
 pub fn Population.most_keys(self) -> Size? { @ages?.limit }
 
 pub fn Population.has(self, key: Int) -> Bool {
+  claim if result { 0 <= key < @next_key and @size > 0 }
+
   slot = @layout.slot_of(key)
   (0 <= slot < @size and not @moved_keys.has(slot)) or @moved_slots.has(key)
 }

@@ -4,6 +4,7 @@
 import ../mix { Kind, Mix }
 import ../plan { Drift, Fallback, InvalidPlan, Phase, Plan }
 import ../scatter { Numbering }
+import ../usage
 import ./picker { Picker, Repeated }
 import ./population { Population }
 
@@ -45,6 +46,17 @@ pub type Workload {
   claim if @population.most_keys() is some(limit) { limit == @plan.most_keys() }
   claim (@population.most_keys() is not none) == @plan.phases.any(phase => phase.uses_age())
 
+  // A scatter has room for the plan's worst case, and the stream never outgrows that.
+  claim @numbering?.scatter == @plan.scatter
+  claim every index in @phase + 1..@tallies.size { @tallies[index].emitted.total() == 0 }
+  claim usage.covers(
+    @plan,
+    @phase,
+    emitted_in(@tallies, @phase),
+    @population.next_key,
+    @population.size,
+  )
+
   // No key or count can overflow.
   claim @population.next_key <= @plan.initial_keys + @tallies.sum(tally => tally.emitted.total())
   claim every tally in @tallies {
@@ -59,7 +71,7 @@ pub fn Workload.new(take plan: Plan, seed: Int = 0) -> Workload fails InvalidPla
   }
 
   claim if succeeds {
-    every key: Int { result.is_live(key) == (0 <= key < plan.initial_keys) }
+    every key: Int { result.is_live(key) == plan.starts_with(key) }
   }
 
   claim if succeeds {
@@ -69,6 +81,7 @@ pub fn Workload.new(take plan: Plan, seed: Int = 0) -> Workload fails InvalidPla
   claim if succeeds { result.remembered() == 0 }
 
   plan.check()
+  proof usage.covers_start(plan)
   most_keys = if plan.phases.any(phase => phase.uses_age()) { Size(plan.most_keys()) } else { none }
   Workload {
     tallies: List.filled(plan.phases.size, Tally {}),
@@ -82,13 +95,17 @@ pub fn Workload.new(take plan: Plan, seed: Int = 0) -> Workload fails InvalidPla
 
 // The key that has this number. A store starts with those of 0 to initial_keys - 1.
 pub fn Workload.key_of(self, number: Int) -> Int {
+  claim never panics
+  claim result == @plan.key_of(number)
+
   if @numbering is some(numbering) { numbering.key_of(number) } else { number }
 }
 
 // Whether a store would hold this key after the operations so far.
 pub fn Workload.is_live(self, key: Int) -> Bool {
-  numbering = @numbering else return @population.has(key)
-  numbering.number_of(key) is some(number) and @population.has(number)
+  claim never panics
+
+  @number_of(key) is some(number) and @population.has(number)
 }
 
 pub fn Workload.live_count(self) -> Size { @population.size }
@@ -106,7 +123,7 @@ pub Workload is Iterator {
     spec before = old self
 
     claim never panics
-    claim identical(@plan, before.plan)
+    claim identical(@plan, before.plan) and @numbering == before.numbering
     claim (result is none) == every index in 0..@tallies.size { before.remaining(index) == 0 }
     claim if result is some(operation) {
       before.is_due(operation.phase)
@@ -121,17 +138,21 @@ pub Workload is Iterator {
     claim if result is some(operation) {
       before.follows_repeat(operation)
         and @picker.history.has_added(
-          if operation.kind.is_miss { none } else { operation.key },
+          if operation.kind.is_miss { none } else { before.number_of(operation.key) },
           before.picker.history,
         )
     }
 
     claim if result is some(operation) { @has_drifted(operation.phase, before) }
 
+    claim if result is some(operation) and @plan.scatter is some(settings) {
+      0 <= operation.key < settings.range
+    }
+
     // A higher number is a newer key, which is what the claims about age rely on.
     claim if result is some(Operation { kind: :insert, key: inserted, .. }) {
-      every key: Int {
-        if before.is_live(key) { key < inserted }
+      before.number_of(inserted) is some(newest) and every number: Int {
+        if before.population.has(number) { number < newest }
       }
     }
 
@@ -151,11 +172,16 @@ pub Workload is Iterator {
         picked_kind == operation.kind
           and identical(settings, @plan.phases[operation.phase])
           and identical(live, before.population)
-          and picked == (operation.key, operation.repeated)
+          and @plan.key_of(picked.0) == operation.key
+          and picked.1 == operation.repeated
       }
     }
 
-    while @phase < @tallies.size and @remaining(@phase) == 0 { @phase += 1 }
+    while @phase < @tallies.size and @remaining(@phase) == 0 {
+      proof usage.covers_next_phase(@plan, @phase, @population.next_key, @population.size)
+      @phase += 1
+    }
+
     phase = try @plan.phases.get(@phase)
 
     proof emitted_is_within_plan(@tallies, @plan.phases, @phase)
@@ -163,6 +189,17 @@ pub Workload is Iterator {
     replacement = @replacement(wanted, phase.fallback)
     kind = replacement else wanted
     (number, repeated) = @picker.key(kind, phase, @population)
+    proof usage.covers_next_operation(
+      @plan,
+      @phase,
+      emitted_in(@tallies, @phase),
+      @population.next_key,
+      @population.size,
+      wanted,
+      kind,
+    )
+    proof before.key_is_its_own(number)
+    key = @key_of(number)
     match kind {
       :insert => @population.insert()
       :delete => @population.delete(number)
@@ -171,10 +208,15 @@ pub Workload is Iterator {
 
     operation = Operation {
       kind,
-      key: @key_of(number),
+      key,
       phase: @phase,
       replaces: replacement.map(_ => wanted),
       repeated,
+    }
+
+    // Without this step, the claim about repeats takes a much longer search.
+    prove before.follows_repeat(operation) by {
+      prove if not kind.is_miss { before.number_of(key) == number }
     }
 
     @tallies[@phase].count(operation)
@@ -182,6 +224,10 @@ pub Workload is Iterator {
     @picker.move_hot_spots(phase.drift, @tallies[@phase].emitted.total(), @population.size)
     operation
   }
+}
+
+fn Workload.number_of(self, key: Int) -> Int? {
+  if @numbering is some(numbering) { numbering.number_of(key) } else { key }
 }
 
 // Returns none if the wanted kind is possible.
@@ -204,6 +250,10 @@ fn Tally.count(edit self, operation: Operation) {
 }
 
 // The claims above are written in terms of these definitions.
+
+spec fn emitted_in(tallies: [Tally], phase: Int) -> Int {
+  tallies.get(phase)?.emitted.total() else 0
+}
 
 // Whether this is the first phase that has operations left.
 spec fn Workload.is_due(self, phase: Int) -> Bool {
@@ -229,14 +279,16 @@ spec fn Workload.follows_repeat(self, operation: Operation) -> Bool {
   repeat = @plan.phases.get(operation.phase)?.repeat else return false
   operation.kind is :read | :update
     and repeat.nearest <= distance <= repeat.farthest
-    and @picker.history.was_last_touched(operation.key, distance)
+    and @number_of(operation.key) is some(number)
+    and @picker.history.was_last_touched(number, distance)
 }
 
 // These two let proved.stet compare the history with the stream.
 pub spec fn Workload.remembered(self) -> Int { @picker.history.size() }
 
-pub spec fn Workload.touched_at(self, distance: Int) -> Int? {
-  @picker.history.touched_at(distance)
+pub spec fn Workload.remembers(self, distance: Int, touched: Int?) -> Bool {
+  number = @picker.history.touched_at(distance) else return touched is none
+  touched is some(key) and @number_of(key) == number and @plan.key_of(number) == key
 }
 
 spec fn Workload.has_applied(self, operation: Operation, before: Workload) -> Bool {
@@ -283,6 +335,13 @@ spec fn Tally.is_one_more(self, operation: Operation, before: Tally) -> Bool {
       @emitted.get(kind) == before.emitted.get(kind) + Int(operation.kind == kind)
         and @replaced.get(kind) == before.replaced.get(kind) + Int(operation.replaces == kind)
     }
+}
+
+// A number that the plan could use has exactly one key, which leads back to it.
+proof fn Workload.key_is_its_own(self, number: Int) {
+  claim if 0 <= number < usage.numbers_needed(@plan) {
+    every key: Int { (@number_of(key) == number) == (key == @plan.key_of(number)) }
+  }
 }
 
 // While a phase has operations left, so does the whole plan.

@@ -67,6 +67,7 @@ pub fn Trace.suggest(self, initial_keys: Size? = none) -> Plan {
   claim if initial_keys is some(keys) { result.initial_keys == keys }
   claim result.phases.size == 1 and result.phases[0].mix == @counts
   claim result.phases[0].operations == @counts.total()
+  claim result.scatter is none
 
   // Only insertions say anything of age.
   claim if @counts.inserts == 0 { not result.phases[0].uses_age() }
