@@ -29,7 +29,6 @@ internal fn numbers_needed(settings: Plan) -> Int {
       usage.numbers == settings.initial_keys and usage.deletions == 0 and for_misses == 0
     }
 
-    proof phase_is_within_plan(settings, at)
     for_misses = max(for_misses, usage.numbers_for_misses(phase, settings.capacity))
     usage = usage.after(phase.operations, phase, settings.capacity)
   }

@@ -215,9 +215,7 @@ pub Workload is Iterator {
     }
 
     // Without this step, the claim about repeats takes a much longer search.
-    prove before.follows_repeat(operation) by {
-      prove if not kind.is_miss { before.number_of(key) == number }
-    }
+    prove before.follows_repeat(operation)
 
     @tallies[@phase].count(operation)
     @picker.remember(kind, number)

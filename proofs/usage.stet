@@ -81,20 +81,13 @@ internal proof fn covers_next_operation(
   claim if kind.is_miss and live > 0 { 2 * used <= numbers_needed(settings) }
 
   phase_is_within_plan(settings, index)
-  prove usage_before(settings, index)
-    .covers(settings.phases[index], settings.capacity, emitted, used, live)
   prove usage_before(settings, index).covers(
     settings.phases[index],
     settings.capacity,
     emitted + 1,
     used + added,
     live + added - Int(kind is :delete),
-  ) by {
-    cases kind
-  }
-
-  prove used + added <= usage_before(settings, index + 1).numbers
-  prove if kind.is_miss and live > 0 { 2 * used <= misses_need(settings, index) }
+  )
 }
 
 // Whether the mix can ask for `wanted`, and the phase then emits `kind`.
@@ -109,7 +102,4 @@ proof fn phase_is_within_plan(settings: Plan, index: Size) {
   require index < settings.phases.size
   claim usage_before(settings, index).numbers + settings.phases[index].operations
     <= settings.most_keys()
-
-  prove settings.phases[..index + 1].sum(phase => i128(phase.operations))
-    <= settings.phases.sum(phase => i128(phase.operations))
 }
