@@ -26,13 +26,14 @@ fn main() {
 }
 ```
 
-Keys are Ints. Load keys 0 to `initial_keys - 1` into your store first, or start with none and a phase of insertions. An operation's kind is `read`, `update`, `insert`, `delete`, `read_miss` or `delete_miss`. `Workload(…)` fails with `InvalidPlan` if a setting makes no sense.
+Keys are Ints. Load `workload.key_of(n)` into your store first, for each number n from 0 to `initial_keys - 1`, or start with none and a phase of insertions. A key is its own number unless the plan has a scatter. An operation's kind is `read`, `update`, `insert`, `delete`, `read_miss` or `delete_miss`. `Workload(…)` fails with `InvalidPlan` if a setting makes no sense.
 
 | Setting | What it means | Default |
 |-|-|-|
 | `Plan.initial_keys` | How many keys are live at the start | 0 |
 | `Plan.capacity` | The most that may be live at once | No limit |
 | `Plan.hot_spots` | The popular keys form this many runs of neighbors, which start `initial_keys / hot_spots` apart, rounded down | 1 |
+| `Plan.scatter` | The key of number n is (n × `stride`) mod `range` | None |
 | `Phase.operations` | Exactly how many operations the phase emits | |
 | `Phase.mix` | A weight for each kind. They needn't add up to 100 | |
 | `Phase.skew` | The key of rank r is drawn in proportion to 1 / r^skew. 0 is uniform, and about 1 is typical | |
@@ -69,9 +70,51 @@ fn main() {
 }
 ```
 
-Keys are as old as their insertions, over the whole stream, and key 0 is the oldest. Reads and updates don't renew a key. Under `:newest_first`, rank r is the r-th newest live key at that moment, whatever the hot spots. The ring keeps its own rules meanwhile, and a later phase can return to it. A newest-first phase with a drift is refused as `drift_without_ring`. `:oldest_key` works under either ranking.
+Keys are as old as their insertions, over the whole stream, and number 0 is the oldest. Reads and updates don't renew a key. Under `:newest_first`, rank r is the r-th newest live key at that moment, whatever the hot spots. The ring keeps its own rules meanwhile, and a later phase can return to it. A newest-first phase with a drift is refused as `drift_without_ring`. `:oldest_key` works under either ranking.
 
 If any phase has either setting, the whole stream keeps an index of its deletions. A trillion keys still start at once, an operation's time grows only with the logarithm of the plan's keys and operations, and the index stays small while few keys are live. A feed's operation took 200 to 500 ns, or about 1,000 ns with a million deletions scattered over a trillion keys.
+
+## Scattering the keys
+
+Without a scatter, hot keys are neighbors and insertions arrive in rising order, which flatters a store that keeps its keys in pages.
+
+```stet
+import bench/workloads { Mix, Phase, Plan, Scatter, Workload }
+
+fn main() {
+  serving = Phase { operations: 1000, mix: Mix { reads: 90, inserts: 5, deletes: 5 }, skew: 0.99 }
+  scatter = Scatter { stride: 2_654_435_761, range: 1 << 32 }
+  plan = Plan { initial_keys: 5000, phases: [serving], scatter }
+
+  var workload = Workload(plan), store = Set<Int>(), found = 0
+  for number in 0..plan.initial_keys { store.add(workload.key_of(number)) }
+
+  while workload.next() is some(operation) {
+    match operation.kind {
+      :read | :read_miss => if store.has(operation.key) { found += 1 }
+      :insert | :update => store.add(operation.key)
+      :delete | :delete_miss => store.swap_remove(operation.key)
+    }
+  }
+
+  Console.print("{found} of {workload.tallies[0].emitted.reads} reads found their key")
+}
+```
+
+The key of number n is exactly (n × `stride`) mod `range`, and each setting is from 1 to 2^53. Operations give their keys in that form, and `is_live` takes it. Ranks, hot spots, drift and age still go by the numbers, so nothing else in the stream changes. A stride near 0.618 of the range spreads neighbors well.
+
+A scatter has `range / gcd(stride, range)` different keys. That has to cover every number that the plan could use, or else an insertion or a miss could name a live key. **It's always enough if the stride shares no factor with the range, and the range is at least 2 × (initial keys + all operations).** Less will often do:
+- Each initial key needs a number, so a million keys that are only read or updated fit a range of a million.
+- So does each insertion that any seed could bring, including fallbacks. If insertions have any weight in a phase, that's all its operations, unless the capacity holds them back.
+- A miss needs twice the numbers that could have been used before it.
+
+Each phase is taken to start after both the most insertions and the most deletions that were possible, so a plan of several phases can be asked for more room than any one stream of it needs.
+
+| Problem | Why the plan was refused |
+|-|-|
+| `bad_scatter_stride`, `bad_scatter_range` | That setting isn't from 1 to 2^53 |
+| `scatter_too_small` | The range is less than the numbers that are needed |
+| `scatter_collides` | The range is large enough, but a factor that it shares with the stride leaves too few keys |
 
 ## Measuring a trace
 
@@ -100,6 +143,7 @@ The estimates are a starting point, and have these limits:
 - Repeats can be missed under a steep skew, which then comes out low.
 - A repeat's `chance` is the share that the trace shows. The imitation has fewer if its own repeats often find no key, as with many misses and a narrow range of distances.
 - Gradual drift is suggested as occasional jumps or as repeats, and a store that grows or turns over can pass for slow drift.
+- A suggestion has no scatter, whatever the trace's keys look like.
 - `hot_spots`, `capacity`, deletions of `:popular_keys` and a drift's `step` aren't estimated. The step is the square root of the number of keys.
 
 ### Age in a trace
@@ -124,6 +168,7 @@ The suggestion then has that skew, those repeats and no drift. The test has thes
 
 These are proved for every valid plan and every seed ([proved.stet](proved.stet), [generate/](generate)):
 - Reads, updates and deletions name live keys. Misses and insertions name keys that aren't live.
+- With a scatter, every operation's key is from 0 to `range - 1`, and is exactly (n × `stride`) mod `range` for the number n that was picked. `key_of` follows the same formula, and the keys to load all differ. With or without one, `is_live` is true of just the keys that your store holds.
 - Phases come in order, and each has emitted exactly its stated number of operations when the stream ends.
 - Every operation is of the kind that was drawn from its phase's mix, or is the declared fallback because that kind was impossible. Each replacement is marked and counted, even if the mix has the fallback's kind too.
 - An operation that's marked as a repeat names a key that was last touched at exactly its distance, which is from `nearest` to `farthest`. The tallies count those, and the ones marked `not_found`. That the search finds repeats at all is only tested.
@@ -135,11 +180,12 @@ These are proved for every valid plan and every seed ([proved.stet](proved.stet)
 
 These are proved for every plan:
 - `Workload(…)` refuses exactly the plans that break `Plan.is_valid` in [plan.stet](plan.stet). Which problem it reports is only tested.
+- A scatter is never asked for more different keys than 2 × (initial keys + all operations), or for more than the initial keys if there are some and the plan only reads and updates. Between those, that it's asked for no more than the worst case needs is only tested, on small plans of one phase.
 - Setting up the live keys and the record of recent touches allocates no memory, however many keys or however far the repeats, and with the index of ages too. Only a plan that uses ages keeps that index.
 
 These are proved for every trace of Text or Int keys ([measure/trace.stet](measure/trace.stet)). Other types of key run the same code, but aren't covered by these proofs:
 - `record`, `repeats_within` and `suggest` never panic, and `suggest` always returns.
-- `counts` is exact, and the suggested plan has one phase, with the trace's own length and mix.
+- `counts` is exact, and the suggested plan has one phase, with the trace's own length and mix. It has no scatter.
 - A trace with no insertions is never given newest first, or oldest-first deletions.
 - `Workload(…)` accepts the suggested plan, unless the `initial_keys` that you passed and the trace's length add up to more than 2^53. This says nothing of how good the estimates are, since the code keeps each one within its range.
 
@@ -150,6 +196,7 @@ These are only tested:
 - Where the hot spots start, and that an insertion takes the next unused number.
 - That a plan and seed give the same stream as in earlier versions. [tests/pinned.tests](tests/pinned.tests) pins a sample of streams. Skewed streams over more than 2^44 live keys differ from those of versions before 2027-01-08. Run it after you change your version of Stet too, which doesn't promise to keep the results of `Rng.between` and `Rng.chance`.
 - That streams over about 2^53 keys run as smaller ones do, and the time and memory that a stream uses after it starts.
+- That a scatter changes nothing in a stream but its keys.
 - That adding phases to a plan's end leaves the earlier operations alone.
 - `distinct_keys()` and `repeats_within(n)`, against a plain search.
 - A trace's ranks by age, against a plain list, and when the two settings of age are suggested.
