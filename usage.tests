@@ -1,4 +1,3 @@
-import arrays
 import ./mix { Mix }
 import ./plan { Fallback }
 
@@ -7,10 +6,11 @@ const when_full = [Kind.read, :update, :delete, :read_miss, :delete_miss]
 
 // Each of the low six bits of `kinds` puts a kind in the mix.
 fn phase_of(operations: Size, kinds: Int, fallback: Fallback) -> Phase {
-  [reads, updates, inserts, deletes, read_misses, delete_misses] =
-    arrays.map([0, 1, 2, 3, 4, 5], bit => (kinds >> bit) & 1)
+  var mix = Mix {}
+  for bit, kind in Kind.all {
+    if ((kinds >> bit) & 1) == 1 { mix.increment(kind) }
+  }
 
-  mix = Mix { reads, updates, inserts, deletes, read_misses, delete_misses }
   Phase { operations, mix, skew: 0.0, fallback }
 }
 
