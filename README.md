@@ -167,27 +167,27 @@ The suggestion then has that skew, those repeats and no drift. The test has thes
 ## What's proved, and what's tested
 
 These are proved for every valid plan and every seed ([proved.stet](proved.stet), [generate/](generate)):
-- Reads, updates and deletions name live keys. Misses and insertions name keys that aren't live.
-- With a scatter, every operation's key is from 0 to `range - 1`, and is exactly (n × `stride`) mod `range` for the number n that was picked. `key_of` follows the same formula, and the keys to load all differ. With or without one, `is_live` is true of just the keys that your store holds.
+- Reads, updates and deletions name live keys. Misses and insertions name keys that aren't live. `is_live` is true of just the keys that your store holds.
+- With a scatter, every operation's key is from 0 to `range - 1`, and the keys to load all differ. The key of number n is exactly (n × `stride`) mod `range`, both in operations and from `key_of`.
 - Phases come in order, and each has emitted exactly its stated number of operations when the stream ends.
 - Every operation is of the kind that was drawn from its phase's mix, or is the declared fallback because that kind was impossible. Each replacement is marked and counted, even if the mix has the fallback's kind too.
 - An operation that's marked as a repeat names a key that was last touched at exactly its distance, which is from `nearest` to `farthest`. The tallies count those, and the ones marked `not_found`. That the search finds repeats at all is only tested.
-- Every other read or update, and a deletion of `:popular_keys`, takes its rank from the Zipf sampler, which is given the phase's skew and the current number of live keys. That the sampler follows Zipf's law is only tested.
+- Every other read or update, and a deletion of `:popular_keys`, draws a rank among the keys that are live at that moment, using its phase's skew. That the draws follow Zipf's law is only tested.
 - Under newest first, the key that's picked for rank r has exactly r − 1 newer live keys. An oldest-first deletion leaves no older key live, even as a fallback.
 - The hottest place in the ring of ranks moves by `step` after each `period` of a phase. It otherwise stays put, unless deletions remove that place. Which keys fill the ring's places is only tested.
 - The live keys never exceed the capacity.
 - `next` never panics. That it returns isn't proved, since a Zipf draw retries at random until it's accepted.
 
 These are proved for every plan:
-- `Workload(…)` refuses exactly the plans that break `Plan.is_valid` in [plan.stet](plan.stet). Which problem it reports is only tested.
-- A scatter is never asked for more different keys than 2 × (initial keys + all operations), or for more than the initial keys if there are some and the plan only reads and updates. Between those, that it's asked for no more than the worst case needs is only tested, on small plans of one phase.
-- Setting up the live keys and the record of recent touches allocates no memory, however many keys or however far the repeats, and with the index of ages too. Only a plan that uses ages keeps that index.
+- `Workload(…)` never accepts an invalid plan or refuses a valid one, as `Plan.is_valid` in [plan.stet](plan.stet) defines them. That it doesn't panic instead, and which problem it reports, are only tested.
+- A scatter always has enough room if it has 2 × (initial keys + all operations) different keys. A plan that starts with some keys, and only reads and updates them, needs room for just those. That other plans are refused only if some stream could outgrow the scatter is only tested, on small plans of one phase.
+- Setting up the live keys, the index of deletions and the record of recent touches allocates no memory, however many keys or however far the repeats. The cost of the rest of `Workload(…)` isn't proved, nor that only `:newest_first` and `:oldest_key` turn that index on.
 
 These are proved for every trace of Text or Int keys ([measure/trace.stet](measure/trace.stet)). Other types of key run the same code, but aren't covered by these proofs:
-- `record`, `repeats_within` and `suggest` never panic, and `suggest` always returns.
+- `record` and `suggest` never panic, and `suggest` always returns. `repeats_within` never panics either, which is proved for Int keys only.
 - `counts` is exact, and the suggested plan has one phase, with the trace's own length and mix. It has no scatter.
 - A trace with no insertions is never given newest first, or oldest-first deletions.
-- `Workload(…)` accepts the suggested plan, unless the `initial_keys` that you passed and the trace's length add up to more than 2^53. This says nothing of how good the estimates are, since the code keeps each one within its range.
+- `Workload(…)` accepts the suggested plan, unless the `initial_keys` that you passed and the trace's length add up to more than 2^53. Nothing is proved about how well that plan imitates the trace.
 
 The proofs assume that memory doesn't run out, and rely on the claims of Stet's own libraries.
 
