@@ -1,24 +1,25 @@
 # Notes
 
 ## Open questions
-- Should a scatter be accepted if only an unlikely seed would outgrow it? Its keys come around again after range / gcd(stride, range) numbers, which would break rules 1 and 2. A stream can't stop early (rule 3), so a plan is judged by its worst case, and a phase with 1% insertions needs as much room as one with nothing else.
-- Should misses fit in a tighter range? Their numbers go up to twice those used so far, so a million keys in a range of a million can't have any, even after deletions. The alternative is to give such a miss another number than it has without the scatter.
+None.
 
 ## Rules that must always hold
 1. A read, an update or a deletion names a key that my store holds, unless it's marked as a miss. A miss names a key that my store doesn't hold.
 2. An insertion never names a key that my store already holds.
 3. Each phase gives me exactly as many operations as I asked for, and phases come in my order.
 4. An operation is replaced only when it's impossible, only by the fallback that I declared, and every replacement is counted.
-5. The stream has the mix, the skew, the drift and the repeat distances that I asked for.
+5. The stream has the mix, the skew, the drift and the repeat distances that I asked for. The skew governs only the draws that aren't repeats, and each phase counts its drift's period afresh.
 6. The same plan and seed give me the same stream, in this version and in later ones. The one accepted exception is the correction of 2027-01-08 to skewed streams over more than 2^44 keys.
 7. Starting with a trillion keys costs me no more memory or time than starting with ten.
 8. Whatever my trace holds, measuring it never crashes, and the plan that it suggests runs, unless I give it more initial keys than a plan may have.
 9. Under newest first, the key of rank r has exactly r − 1 newer live keys.
 10. An oldest-first deletion never leaves an older key live.
 11. Adding phases to my plan's end never changes the earlier phases' operations.
-12. An operation's time doesn't grow in proportion to the keys or the deletions so far. While few keys are live, memory doesn't grow with the stream's length.
+12. An operation's time doesn't grow in proportion to the keys or the deletions so far. While few keys are live, memory doesn't grow with the stream's length, though it may grow with the farthest repeat.
 13. With a scatter, every operation's key is from 0 to range − 1.
 14. A plan without a scatter gives the stream that it gave before there were scatters, at the same cost.
+15. A scatter is judged by my plan's worst case over all seeds, so a phase with 1% insertions needs as much room as one with nothing else.
+16. A miss keeps the number that it has without a scatter, and so needs twice the room.
 
 ## Other rules
 - A write is an update of a live key or an insertion of a new one.

@@ -36,10 +36,10 @@ Keys are Ints. Load `workload.key_of(n)` into your store first, for each number 
 | `Plan.scatter` | The key of number n is (n × `stride`) mod `range` | None |
 | `Phase.operations` | Exactly how many operations the phase emits | |
 | `Phase.mix` | A weight for each kind. They needn't add up to 100 | |
-| `Phase.skew` | The key of rank r is drawn in proportion to 1 / r^skew. 0 is uniform, and about 1 is typical | |
+| `Phase.skew` | The key of rank r is drawn in proportion to 1 / r^skew. 0 is uniform, and about 1 is typical. It governs only the draws that aren't repeats | |
 | `Phase.ranking` | Ranks go around a `:ring` of keys from the hot spots, or `:newest_first` | `:ring` |
 | `Phase.repeat` | With this `chance`, a read or update names a key that was last touched from `nearest` to `farthest` operations ago | None |
-| `Phase.drift` | After every `period` operations, the `step` hottest keys go cold and the rest move up. Only the ring can drift | None |
+| `Phase.drift` | After every `period` operations, the `step` hottest keys go cold and the rest move up. Each phase counts afresh, so one that's shorter than its period never drifts. Only the ring can drift | None |
 | `Phase.victims` | Deletions pick `:any_key`, `:popular_keys` or the `:oldest_key` | `:any_key` |
 | `Phase.fallback` | What replaces an operation that needs a key `when_empty`, and an insertion `when_full` | `:insert`, `:update` |
 
