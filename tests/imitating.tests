@@ -1,0 +1,60 @@
+// Checks suggestions by a cache's hit rates, and that a few odd operations don't sway them.
+import lru
+import workloads { Kind, Mix, Phase, Plan, Repeat, Trace, Workload }
+
+type Log = List<(Kind, Int)>
+
+const reading = Phase { operations: 100_000, mix: Mix { reads: 1 }, skew: 0.0 }
+
+fn log_of(plan: Plan, seed: Int) -> Log {
+  Workload(plan, seed).map(operation => (operation.kind, operation.key))
+}
+
+fn stream(initial_keys: Size, phase: Phase, seed: Int = 0) -> Log {
+  log_of(Plan { initial_keys, phases: [phase] }, seed)
+}
+
+fn reads(keys: Size, skew: F64) -> Log { stream(keys, Phase { ..reading, skew }) }
+
+fn trace_of(log: Log) -> Trace<Int> {
+  var trace = Trace<Int>()
+  for (kind, key) in log { trace.record(kind, key) }
+  trace
+}
+
+// The percentage of these reads and updates that a least-recently-used cache answers.
+fn hit_rate(log: Log, size: Size) -> F64 {
+  var cache = lru.Lru<Int, ()>.new(size, size), hits = 0.0
+  for (_, key) in log {
+    if cache.get(key) is none { _ = cache.put(key, (), 1) } else { hits += 1.0 }
+  }
+
+  100.0 * hits / F64(log.size)
+}
+
+// The most points that a plan's hit rate is from the log's, at any of these sizes of cache.
+fn imitation_error(plan: Plan, log: Log, sizes: [Size]) -> F64 {
+  imitation = log_of(plan, seed: 1)
+  var worst = 0.0
+  for size in sizes {
+    worst = max(worst, (hit_rate(imitation, size) - hit_rate(log, size)).abs())
+  }
+
+  worst
+}
+
+// Traces with no odd operations.
+
+test "repeats over a wide range are imitated, even if most of them are near" {
+  repeat = Repeat { chance: each(0.5, 0.9), farthest: 1000 }
+  log = stream(1_000_000, Phase { ..reading, skew: 0.8, repeat })
+  expect imitation_error(trace_of(log).suggest(1_000_000), log, [10, 100, 1000, 10_000]) <= 3.0
+}
+
+test "a steep skew is imitated, along with the cold keys that it reads once" {
+  log = reads(1_000_000, 1.5)
+  trace = trace_of(log)
+  plan = trace.suggest()
+  expect plan.initial_keys > trace.distinct_keys()
+  expect imitation_error(plan, log, [10, 100, 1000, 10_000]) <= 3.0
+}
