@@ -1,5 +1,6 @@
 // Checks suggestions by a cache's hit rates, and that a few odd operations don't sway them.
 import lru
+import random
 import workloads { Kind, Mix, Phase, Plan, Repeat, Trace, Workload }
 
 type Log = List<(Kind, Int)>
@@ -57,4 +58,35 @@ test "a steep skew is imitated, along with the cold keys that it reads once" {
   plan = trace.suggest()
   expect plan.initial_keys > trace.distinct_keys()
   expect imitation_error(plan, log, [10, 100, 1000, 10_000]) <= 3.0
+}
+
+// Far repeats.
+
+test "late reads of a few keys don't lose the updates that follow each read" {
+  (one_in, rate, points) = each((20, 48.8, 5.0), (5, 45.6, 10.0))
+  var log = Log()
+  for key in 0..100_000 {
+    log.extend([(:read, key), (:update, key)])
+    if key % one_in == 0 and key >= 2500 { log.push((:read, key - 2500)) }
+  }
+
+  sizes: List<Size> = [10, 100, 1000]
+  for size in sizes { expect hit_rate(log, size).is_near(rate, 0.05) }
+  plan = trace_of(log).suggest(each(some(1_000_000), none))
+  expect imitation_error(plan, log, sizes) <= points
+}
+
+test "a long tail of distances doesn't lose the near repeats" {
+  var log = Log(), rng = random.new(0)
+  for at in 0..100_000 {
+    distance = (1.0 - rng.float()).powi(-2).to_int() else panic("the distance is too far")
+    is_repeat = rng.chance(0.5) and distance <= at
+    log.push(if is_repeat { log[at - distance] } else { (:read, rng.below(1_000_000)) })
+  }
+
+  for (size, rate) in [(10, 38.0), (100, 47.0), (1000, 49.0)] {
+    expect hit_rate(log, size).is_near(rate, 1.0)
+  }
+
+  expect imitation_error(trace_of(log).suggest(1_000_000), log, [10, 100, 1000]) <= 12.0
 }
