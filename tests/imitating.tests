@@ -90,3 +90,28 @@ test "a long tail of distances doesn't lose the near repeats" {
 
   expect imitation_error(trace_of(log).suggest(1_000_000), log, [10, 100, 1000]) <= 12.0
 }
+
+type Near = Int where 1 <= it <= 30
+type Far = Int where 300 <= it <= 3000
+type OneIn = Int where 8 <= it <= 100
+
+// A single range has to move the far repeats, but that should be all that it gets wrong.
+test "far repeats cost an imitation no more than their own share of the hits" (
+  near: Near,
+  far: Far,
+  spread: u8,
+  one_in: OneIn,
+  seed: Int,
+) {
+  repeat = Repeat { chance: 0.5, farthest: near }
+  steady = stream(1_000_000, Phase { ..reading, operations: 20_000, repeat }, seed)
+  var log = Log(), rng = random.new(seed)
+  for at, entry in steady {
+    log.push(entry)
+    distance = far + rng.between(0, 10 * Int(spread))
+    if at % one_in == 0 and distance <= at { log.push(steady[at - distance]) }
+  }
+
+  far_share = 100.0 * F64(log.size - steady.size) / F64(log.size)
+  expect imitation_error(trace_of(log).suggest(1_000_000), log, [50, 10_000]) <= far_share + 3.0
+}
