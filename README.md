@@ -146,6 +146,14 @@ The estimates are a starting point, and have these limits:
 - A suggestion has no scatter, whatever the trace's keys look like.
 - `hot_spots`, `capacity`, deletions of `:popular_keys` and a drift's `step` aren't estimated. The step is the square root of the number of keys.
 
+### Odd operations in a trace
+
+Real logs hold some odd operations, and a trace can't always show which they are. Each kind below has one rule, which keeps it from deciding the estimates. The counts, and the suggestion's length and mix, still include every operation.
+
+**Far repeats.** The suggested range of distances is at most 7 times as wide as the range from `nearest` to the median distance. Repeats beyond that don't set `farthest`, but still count in the `chance`.
+- The imitation makes those repeats near ones, so a small cache hits more often on it, by up to their share of the trace.
+- The rule stops working if half of the repeats are far. It also lets a minority stretch the range within that width, as repeats at 300 do to those from 1 to 100, and lets a near minority set `nearest`.
+
 ### Age in a trace
 
 A key is as old as its latest insertion in the trace, whatever its name. So only keys that the trace has inserted, and not since deleted, have a known rank by age. A trace with no insertions gets neither of these settings.

@@ -26,6 +26,10 @@ const least_excess = 2.0
 // A smaller share of repeats than this is taken for noise.
 const noise = 0.01
 
+// The suggested range is at most this many times as wide as the nearer half of the repeats. A
+// workload's own repeats thin out with distance, but 99% of them fit that at any chance.
+const widest_range = 7
+
 // An access that may be a repeat. A cell is what has one draw rate: a key during one steady stretch
 // of the trace, or a band of ranks by age. Those bands are the first cells.
 type Candidate { at: Size, cell: Size, band: Band }
@@ -86,20 +90,42 @@ pub fn suggest(touches: [Touch?], shares: [F64]) -> Repeat? {
     if distance is some(steps) { by_distance[steps] += 1.0 - shares[at] }
   }
 
-  repeats = by_distance.sum()
-  chance = repeats / accesses
+  chance = by_distance.sum() / accesses
   if not (chance > noise) { return none }  // With no accesses, it's NaN.
 
+  (nearest, farthest) = range_for(by_distance)
+  Repeat { chance: round_chance(chance).clamp(0.0, 1.0), nearest, farthest }
+}
+
+// Chooses the nearest and the farthest distance, given the repeats at each.
+fn range_for(by_distance: [F64]) -> (Size, Size) {
+  claim 1 <= result.0 <= result.1
+
   // The nearest and the farthest few are left out, as noise.
-  var nearest = 1, farthest = 1, nearer_repeats = 0.0
-  for distance in 1..by_distance.size {
-    if nearer_repeats >= (1.0 - noise) * repeats { break }
-    if nearer_repeats < noise * repeats { nearest = distance }
-    farthest = distance
-    nearer_repeats += by_distance[distance]
+  nearest = distance_holding(by_distance, noise, from: 1)
+  median = distance_holding(by_distance, 0.5, from: nearest)
+  farthest = distance_holding(by_distance, 1.0 - noise, from: median)
+
+  // A workload spreads its repeats over the whole range, so one that stretched to a far minority
+  // would lose all the rest.
+  too_far = nearest + widest_range * (median - nearest + 1)
+  if farthest < too_far { return (nearest, farthest) }
+  (nearest, distance_holding(by_distance[..too_far], 1.0 - noise, from: nearest))
+}
+
+// The first distance, starting at `from`, that has this share of the repeats within it.
+fn distance_holding(by_distance: [F64], share: F64, from: Size) -> Size {
+  claim from <= result <= max(from, by_distance.size - 1)
+
+  wanted = share * by_distance.sum()
+  var distance = from, held = by_distance.first_items(from + 1).sum()
+  for next in from + 1..by_distance.size {
+    if held >= wanted { break }
+    distance = next
+    held += by_distance[next]
   }
 
-  Repeat { chance: round_chance(chance).clamp(0.0, 1.0), nearest, farthest }
+  distance
 }
 
 // Keeps two significant digits of the share that isn't repeats, since only that share brings in
