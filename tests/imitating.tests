@@ -115,3 +115,30 @@ test "far repeats cost an imitation no more than their own share of the hits" (
   far_share = 100.0 * F64(log.size - steady.size) / F64(log.size)
   expect imitation_error(trace_of(log).suggest(1_000_000), log, [50, 10_000]) <= far_share + 3.0
 }
+
+// Keys that are read once.
+
+// Adds an operation on a new key after the first one, and after every `one_in` from there.
+fn with_strays(steady: Log, one_in: Int, kind: Kind = :read) -> Log {
+  var log = Log()
+  for at, entry in steady {
+    log.push(entry)
+    if at % one_in == 0 { log.push((kind, -1 - at)) }
+  }
+
+  log
+}
+
+test "keys that are read once don't inflate a store of 1,000" {
+  (skew, one_in, rate, distinct_keys) = each(
+    (0.0, 1000, 98.4, 1100),
+    (0.0, 100, 94.7, 2000),
+    (0.99, 1000, 98.6, 1100),
+    (0.99, 100, 96.4, 2000),
+  )
+
+  log = with_strays(reads(1000, skew), one_in)
+  trace = trace_of(log)
+  expect hit_rate(log, 1000).is_near(rate, 0.05) and trace.distinct_keys() == distinct_keys
+  expect imitation_error(trace.suggest(), log, [100, 1000]) <= 6.0
+}
