@@ -142,3 +142,26 @@ test "keys that are read once don't inflate a store of 1,000" {
   expect hit_rate(log, 1000).is_near(rate, 0.05) and trace.distinct_keys() == distinct_keys
   expect imitation_error(trace.suggest(), log, [100, 1000]) <= 6.0
 }
+
+type SmallStore = Int where 2 <= it <= 300
+type Percent = Int where 0 <= it <= 100
+type StrayGap = Int where 30 <= it <= 1000
+
+test "a store whose keys are all read many times keeps its size and skew among strays" (
+  keys: SmallStore,
+  skew: Percent,
+  one_in: StrayGap,
+  is_update: Bool,
+  seed: Int,
+) {
+  steady = stream(keys, Phase { ..reading, operations: 20_000, skew: F64(skew) / 100.0 }, seed)
+  log = with_strays(steady, one_in, if is_update { :update } else { :read })
+  trace = trace_of(log)
+  plan = trace.suggest()
+  expect (plan.initial_keys - keys).abs() <= keys / 50
+  expect plan.phases[0].operations == log.size and plan.phases[0].mix == trace.counts
+
+  // The imitation has no strays, so it hits where they miss.
+  stray_share = 100.0 / F64(one_in)
+  expect imitation_error(plan, log, [keys / 2, 2 * keys]) <= 2.0 * stray_share + 3.0
+}
