@@ -55,12 +55,30 @@ pub fn typical_collision_chance(touches: [Touch?], shares: [F64], stretch: Size)
   chances.get(chances.size / 2)
 }
 
+// How many of these keys are strays: drawn once, in a trace whose other keys are drawn many times.
+// They say nothing of the keys that it missed. `all_draws` includes the draws of any other keys.
+pub fn stray_keys(draws: [F64], all_draws: F64) -> Size {
+  claim result <= draws.size
+
+  once = keys_drawn(draws, 1.0)
+  twice = keys_drawn(draws, 2.0)
+
+  // The cold keys of a steep skew get few draws too, but many of those are drawn twice.
+  are_others_drawn_often = 10 * twice <= draws.count(count => count.round() >= 2.0)
+  if not (are_others_drawn_often and 10.0 * F64(once) <= all_draws) { return 0 }
+
+  // Even such a store has keys that are drawn once by chance, but fewer than are drawn twice.
+  max(once - twice, 0)
+}
+
+fn keys_drawn(draws: [F64], times: F64) -> Size { draws.count(count => count.round() == times) }
+
 // The number of keys that were never drawn, judging by those that were drawn only once or twice.
 // This is Chao's estimate, which is right for equally popular keys, and low for skewed ones.
 // `discoveries` says which of the trace's accesses met one of these keys for the first time.
-pub fn undrawn_keys(draws: [F64], discoveries: [Bool]) -> F64 {
-  once = F64(draws.count(count => count.round() == 1.0))
-  twice = F64(draws.count(count => count.round() == 2.0))
+pub fn undrawn_keys(draws: [F64], strays: Size, discoveries: [Bool]) -> F64 {
+  once = F64(keys_drawn(draws, 1.0) - strays)
+  twice = F64(keys_drawn(draws, 2.0))
 
   // A loop draws each key once and then repeats it, which looks like a sample of a huge store. But
   // such a sample would go on meeting new keys to its end.

@@ -146,16 +146,22 @@ fn Trace.estimate_initial_keys(self, shares: [F64]) -> Size {
   claim never panics
   claim result + @touches.size <= plan.key_limit
 
-  var initial_draws = List<F64>()
+  var initial_draws = List<F64>(), spare_keys = 0
   for number, count in popularity.draws_by_key(@touches, shares, @keys.size) {
-    if @keys.value_at(number).is_initial { initial_draws.push(count) }
+    KeyState { is_initial, last_touched } = @keys.value_at(number)
+    if not is_initial { continue }
+    initial_draws.push(count)
+    if count.round() == 1.0 and last_touched is not none { spare_keys += 1 }
   }
 
   drawn = initial_draws.count(count => count > 0.0)
-  estimate = F64(drawn) + popularity.undrawn_keys(initial_draws, @discoveries())
+  strays = popularity.stray_keys(initial_draws, shares.sum())
+  estimate = F64(drawn - strays) + popularity.undrawn_keys(initial_draws, strays, @discoveries())
 
-  // Deletions can reveal more keys than that, and a long scan can imply more than a plan may have.
-  estimate.to_int_clamped(initial_draws.size, plan.key_limit - @touches.size)
+  // Deletions can reveal more keys than that, and need a stray that they name to stay in the plan.
+  // A long scan can imply more than a plan may have.
+  fewest = initial_draws.size - min(strays, spare_keys)
+  estimate.to_int_clamped(fewest, plan.key_limit - @touches.size)
 }
 
 // For each access, whether it's the trace's first sight of an initial key.

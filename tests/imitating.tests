@@ -165,3 +165,9 @@ test "a store whose keys are all read many times keeps its size and skew among s
   stray_share = 100.0 / F64(one_in)
   expect imitation_error(plan, log, [keys / 2, 2 * keys]) <= 2.0 * stray_share + 3.0
 }
+
+test "strays that are deleted stay in the plan, which would run out of keys without them" {
+  var log = with_strays(stream(100, Phase { ..reading, operations: 20_000 }), 100)
+  log += log.filter(entry => entry.1 < 0).map(entry => (Kind.delete, entry.1))
+  expect trace_of(log).suggest().initial_keys == 300
+}
