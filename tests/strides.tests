@@ -1,0 +1,33 @@
+// Checks README.md's recipe for a stride, by how well it hides the hot keys from a page cache.
+import lru
+import workloads { Mix, Phase, Plan, Scatter, Workload }
+
+// README.md says to take a stride near 0.618 of the range.
+fn stride_for(range: Int) -> Int {
+  var stride = Int(i128(range) * 618 / 1000)
+  while stride.gcd(range) != 1 { stride += 1 }
+  stride
+}
+
+// How many of the reads hit in a cache of a tenth of the pages. The store holds its keys in rising
+// order, 100 to a page.
+fn page_hits(initial_keys: Size, reads: Size, range: Int) -> Int {
+  phase = Phase { operations: reads, mix: Mix { reads: 1 }, skew: 0.99 }
+  scatter = Scatter { stride: stride_for(range), range }
+  workload = Workload(Plan { initial_keys, phases: [phase], scatter })
+  var store = List.filled_by(initial_keys, number => workload.key_of(number))
+  store.sort_by_int(key => key)
+
+  var cache = lru.Lru<Int, ()>.new(initial_keys / 1000, initial_keys / 1000), hits = 0
+  for operation in take workload {
+    page = store.partition_point(key => key < operation.key) / 100
+    if cache.get(page) is none { _ = cache.put(page, (), 1) } else { hits += 1 }
+  }
+
+  hits
+}
+
+test "the recipe scatters a million keys in the usual ranges" {
+  range = each(1_000_000, 1 << 20, 1_000_000_000, 1 << 32, 1 << 53)
+  expect page_hits(1_000_000, 100_000, range) <= 46_000
+}
