@@ -31,3 +31,16 @@ test "the recipe scatters a million keys in the usual ranges" {
   range = each(1_000_000, 1 << 20, 1_000_000_000, 1 << 32, 1 << 53)
   expect page_hits(1_000_000, 100_000, range) <= 46_000
 }
+
+type Range = Int where 1 <= it <= 1 << 53
+
+// If keys were spread evenly, n of them would be range / n apart. Whatever n is, two of the first n
+// numbers should never be far closer than that.
+test "in any range, the recipe is accepted and keeps every run of numbers apart" (range: Range) {
+  scatter = Scatter { stride: stride_for(range), range }
+  workload = Workload(Plan { initial_keys: range, phases: [], scatter })
+  for apart in 1..min(range, 5000) {
+    key = workload.key_of(apart)
+    expect i128(min(key, range - key)) * apart * 11 >= range
+  }
+}
