@@ -2,11 +2,22 @@
 import lru
 import workloads { Mix, Phase, Plan, Scatter, Workload }
 
-// README.md says to take a stride near 0.618 of the range.
+// These two functions are copied from README.md.
 fn stride_for(range: Int) -> Int {
-  var stride = Int(i128(range) * 618 / 1000)
-  while stride.gcd(range) != 1 { stride += 1 }
+  var stride = max(Int(i128(range) * 618_033_988_749_894_848 / 1_000_000_000_000_000_000), 1)
+  while not spreads_well(stride, range) { stride += 1 }
   stride
+}
+
+// Whether Euclid's algorithm finds no common factor, and no quotient above 9 on the way.
+fn spreads_well(stride: Int, range: Int) -> Bool {
+  var dividend = range, divisor = stride
+  while divisor > 0 {
+    if dividend / divisor > 9 { return false }
+    (dividend, divisor) = (divisor, dividend % divisor)
+  }
+
+  dividend == 1
 }
 
 // How many of the reads hit in a cache of a tenth of the pages. The store holds its keys in rising
@@ -27,10 +38,16 @@ fn page_hits(initial_keys: Size, reads: Size, range: Int) -> Int {
   hits
 }
 
-test "the recipe scatters a million keys in the usual ranges" {
+const readme: [u8] = embed "../README.md"
+
+test "the recipe scatters a million keys in the usual ranges, with the README's strides" {
   range = each(1_000_000, 1 << 20, 1_000_000_000, 1 << 32, 1 << 53)
+  expect readme.contains("| {stride_for(range).with_commas()} |")
   expect page_hits(1_000_000, 100_000, range) <= 46_000
 }
+
+// The first stride with no common factor isn't enough here. It gives 64% hits.
+expect page_hits(1_000_000, 100_000, 1_390_073) <= 46_000
 
 type Range = Int where 1 <= it <= 1 << 53
 
