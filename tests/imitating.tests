@@ -1,7 +1,7 @@
 // Checks suggestions by a cache's hit rates, and that a few odd operations don't sway them.
 import lru
 import random
-import workloads { Kind, Mix, Phase, Plan, Repeat, Trace, Workload }
+import workloads { Drift, Kind, Mix, Phase, Plan, Repeat, Trace, Workload }
 
 type Log = List<(Kind, Int)>
 
@@ -170,4 +170,34 @@ test "strays that are deleted stay in the plan, which would run out of keys with
   var log = with_strays(stream(100, Phase { ..reading, operations: 20_000 }), 100)
   log += log.filter(entry => entry.1 < 0).map(entry => (Kind.delete, entry.1))
   expect trace_of(log).suggest().initial_keys == 300
+}
+
+// Bursts.
+
+// Adds reads of one key from `start` on, with `gap` of the other operations after each.
+fn with_burst(steady: Log, start: Size, retries: Size, key: Int = 777, gap: Size = 0) -> Log {
+  var log = copy steady[..start], at = start
+  for _ in 0..retries {
+    log.push((:read, key))
+    log.extend(steady[at..at + gap])
+    at += gap
+  }
+
+  log + steady[at..]
+}
+
+test "one burst doesn't give a steady trace a drift" {
+  (retries, rate) = each((700, 45.7), (1000, 45.9))
+  log = with_burst(reads(100_000, 0.8), 50_000, retries)
+  plan = trace_of(log).suggest(100_000)
+  expect hit_rate(log, 10_000).is_near(rate, 0.05)
+  expect plan.phases[0].drift is none
+  expect imitation_error(plan, log, [10_000]) <= 3.0
+}
+
+test "a real drift is found with a burst or without" {
+  drifting = Phase { ..reading, skew: 1.1, drift: Drift { period: 8000, step: 1000 } }
+  log = with_burst(stream(100_000, drifting), 50_000, each(0, 700))
+  drift = trace_of(log).suggest(100_000).phases[0].drift
+  expect drift is some(found) and 6000 <= found.period <= 10_800
 }
