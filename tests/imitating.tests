@@ -201,3 +201,39 @@ test "a real drift is found with a burst or without" {
   drift = trace_of(log).suggest(100_000).phases[0].drift
   expect drift is some(found) and 6000 <= found.period <= 10_800
 }
+
+type Retries = Int where 100 <= it <= 1500
+type BurstGap = Int where 0 <= it <= 3
+
+test "a burst changes none of the settings, wherever it is and whichever key it names" (
+  skew: Percent,
+  drifts: Bool,
+  repeats: Bool,
+  place: Percent,
+  retries: Retries,
+  key: u16,
+  gap: BurstGap,
+  seed: Int,
+) {
+  // Drift is only sure to be found under a fairly steep skew.
+  phase = Phase {
+    ..reading,
+    operations: 40_000,
+    skew: if drifts { 0.9 + F64(skew) / 500.0 } else { F64(skew) / 100.0 },
+    drift: if drifts { Drift { period: 8000, step: 1000 } } else { none },
+    repeat: if repeats { Repeat { chance: 0.3, nearest: 20, farthest: 40 } } else { none },
+  }
+
+  steady = stream(100_000, phase, seed)
+  log = with_burst(steady, (steady.size - retries * gap) * place / 100, retries, key, gap)
+  expected = trace_of(steady).suggest(100_000).phases[0]
+  found = trace_of(log).suggest(100_000).phases[0]
+  expect found.operations == log.size and found.mix == Mix { reads: log.size }
+
+  // Mild skews are hard to tell apart, and hardly differ to a cache.
+  expect max(found.skew, 0.4).is_near(max(expected.skew, 0.4), 0.05)
+  period = expected.drift?.period else 0
+  expect ((found.drift?.period else 0) - period).abs() <= period / 4
+  expect (found.repeat?.chance else 0.0).is_near(expected.repeat?.chance else 0.0, 0.025)
+  expect found.repeat?.nearest == expected.repeat?.nearest
+}
