@@ -194,6 +194,11 @@ Real logs hold some odd operations, and a trace can't always show which they are
 - The rule stops working past either tenth. Strays then look like the cold keys of a larger store, as they do among keys that are read fewer than about five times each, or in a loop.
 - A stray that the trace deletes stays in the plan, and `initial_keys` that you pass are used as they are.
 
+**Bursts.** The trace is cut into stretches of 1,000 reads and updates, and a stretch's peak is the most that any one key gets there. The usual peak is the one that a quarter of the stretches reach. A stretch whose peak is over twice that, plus 15, holds a burst, and is left out of the drift, the repeats and the ring's skew.
+- The imitation has no burst, so it lacks those hits.
+- The rule stops working if bursts touch a quarter of the stretches, as one can in a trace of under 10,000 reads and updates. It also misses a burst that's spread so thinly, over time or over keys, that no peak stands out.
+- It can take a store's first or last moments for a burst, if few keys are live then.
+
 ### Age in a trace
 
 A key is as old as its latest insertion in the trace, whatever its name. So only keys that the trace has inserted, and not since deleted, have a known rank by age. A trace with no insertions gets neither of these settings.

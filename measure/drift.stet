@@ -5,6 +5,7 @@
 // a period, matches have halved at half a period.
 //
 // Repeats give short lags extra matches too, so there are two ways to be sure of drift.
+import ./bursts
 import ./touch { Touch }
 
 // Each band of lags is compared with the one that's this many doublings shorter.
@@ -14,13 +15,15 @@ const baseline_doublings = 3
 const noise_matches = 100.0
 
 // Returns none if the hot keys don't change. `draw_shares` has each operation's chance of being a
-// draw, supposing that there's no drift.
-pub fn period(touches: [Touch?], draw_shares: [F64], keys: Size) -> Size? {
+// draw, supposing that there's no drift. Bursts are left out, since their matches also die away.
+pub fn period(touches: [Touch?], draw_shares: [F64], in_burst: [Bool], keys: Size) -> Size? {
+  proved require in_burst.size == touches.size
   proved require draw_shares.size == touches.size and touch.has_keys_below(touches, keys)
   claim never panics
   claim if result is some(length) { length >= 4 }
 
-  length = strong_period(touches, keys) else try weak_period(touches, draw_shares, keys)
+  length = strong_period(touches, in_burst, keys)
+    else try weak_period(touches, draw_shares, in_burst, keys)
 
   // The trace's ends cut off matches just as moves do, so a steady trace looks like one period.
   if is_clearly_shorter(length, F64(touches.size)) { length } else { none }
@@ -31,12 +34,12 @@ pub fn is_clearly_shorter(estimate: Size, length: F64) -> Bool { F64(estimate) <
 
 // Finds drift that's too strong for repeats to explain. If a share p of accesses are repeats, they
 // give each access only p / (1 - p) extra matches, and this asks for more than twice that.
-fn strong_period(touches: [Touch?], keys: Size) -> Size? {
-  proved require touch.has_keys_below(touches, keys)
+fn strong_period(touches: [Touch?], in_burst: [Bool], keys: Size) -> Size? {
+  proved require in_burst.size == touches.size and touch.has_keys_below(touches, keys)
 
   weights = touch.access_weights(touches)
   accesses = weights.sum()
-  find_period(touches, weights, keys, lag => {
+  find_period(touches, bursts.leave_out(weights, in_burst), keys, lag => {
     share = F64(touch.repeats_within(touches, lag)) / accesses
     accesses * (1.0 + 2.0 * share / (1.0 - share))
   })
@@ -45,12 +48,13 @@ fn strong_period(touches: [Touch?], keys: Size) -> Size? {
 // Finds weaker drift, in what's left when repeats are taken out. A hot key's repeats can't be told
 // from its draws, and leave each draw with up to p extra matches, so this asks for a little more.
 // It can miss strong drift, which is taken out along with the repeats.
-fn weak_period(touches: [Touch?], draw_shares: [F64], keys: Size) -> Size? {
+fn weak_period(touches: [Touch?], draw_shares: [F64], in_burst: [Bool], keys: Size) -> Size? {
+  proved require in_burst.size == touches.size
   proved require draw_shares.size == touches.size and touch.has_keys_below(touches, keys)
 
   draws = draw_shares.sum()
   share = 1.0 - draws / touch.access_weights(touches).sum()
-  find_period(touches, draw_shares, keys, _ => draws * (share + 0.1))
+  find_period(touches, bursts.leave_out(draw_shares, in_burst), keys, _ => draws * (share + 0.1))
 }
 
 // `allowance` gives the extra matches up to a lag that might not be due to drift.

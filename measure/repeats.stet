@@ -75,8 +75,10 @@ pub fn draw_shares(touches: [Touch?], stretch: Size, standings: [Standing] = [])
   shares
 }
 
-// Describes the repeats that draw_shares found, or returns none if there are too few.
-pub fn suggest(touches: [Touch?], shares: [F64]) -> Repeat? {
+// Describes the repeats that draw_shares found outside bursts, or returns none if there are too
+// few.
+pub fn suggest(touches: [Touch?], shares: [F64], in_burst: [Bool]) -> Repeat? {
+  proved require in_burst.size == touches.size
   proved require shares.size == touches.size and touch.has_distances_inside(touches)
   claim never panics
   claim if result is some(repeat) {
@@ -85,6 +87,7 @@ pub fn suggest(touches: [Touch?], shares: [F64]) -> Repeat? {
 
   var by_distance = List.filled(touches.size, 0.0), accesses = 0.0
   for at, entry in touches {
+    if in_burst[at] { continue }
     some(Touch { kind: :read | :update, distance, .. }) = entry else continue
     accesses += 1.0
     if distance is some(steps) { by_distance[steps] += 1.0 - shares[at] }

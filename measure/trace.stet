@@ -2,6 +2,7 @@
 import ../mix { Kind, Mix }
 import ../plan { Drift, Phase, Plan }
 import ./age { Standing }
+import ./bursts
 import ./drift
 import ./newest
 import ./popularity
@@ -92,7 +93,7 @@ fn Trace.newest_first_plan(self, initial_keys: Size?, standings: [Standing]) -> 
     operations: @touches.size,
     mix: @counts,
     skew: try newest.clear_skew(standings, shares, draws, @keys_midway(keys)),
-    repeat: repeats.suggest(@touches, shares),
+    repeat: repeats.suggest(@touches, shares, bursts.find(@touches)),
     ranking: :newest_first,
   }
 
@@ -104,7 +105,8 @@ fn Trace.ring_plan(self, initial_keys: Size?) -> Plan {
   // ones taken out.
   var steady_stretch = max(@touches.size, 1)
   var shares = repeats.draw_shares(@touches, steady_stretch)
-  period = drift.period(@touches, shares, @keys.size)
+  in_burst = bursts.find(@touches)
+  period = drift.period(@touches, shares, in_burst, @keys.size)
   if period is some(length) {
     steady_stretch = length / 4  // Most such stretches fall between two moves.
     shares = repeats.draw_shares(@touches, steady_stretch)
@@ -112,13 +114,14 @@ fn Trace.ring_plan(self, initial_keys: Size?) -> Plan {
 
   keys = initial_keys else @estimate_initial_keys(shares)
   keys_midway = @keys_midway(keys)
-  collision = popularity.typical_collision_chance(@touches, shares, steady_stretch)
+  calm_shares = bursts.leave_out(shares, in_burst)
+  collision = popularity.typical_collision_chance(@touches, calm_shares, steady_stretch)
   skew = if collision is some(chance) { popularity.skew_for(chance, keys_midway) } else { 0.0 }
   phase = Phase {
     operations: @touches.size,
     mix: @counts,
     skew,
-    repeat: repeats.suggest(@touches, shares),
+    repeat: repeats.suggest(@touches, shares, in_burst),
     drift: if period is some(length) { @drift_for(length, keys_midway) } else { none },
   }
 

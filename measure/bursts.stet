@@ -1,0 +1,70 @@
+// Finds a trace's bursts, such as a client's retries of one key.
+//
+// Drift and skew are both measured by pairs of accesses that name the same key. A burst's pairs
+// grow with the square of its length, so a short one can outweigh all the rest of the trace.
+import ./touch { Touch }
+
+const stretch_accesses = 1000
+
+// A burst's peak is over this many times the usual one, plus a few accesses that could be chance.
+const least_excess = 2
+const noise_accesses = 15
+
+// The operations from start up to end. The peak is the most accesses that any one key has there.
+type Stretch { start: Size, end: Size, peak: Size }
+
+// Returns whether each operation is in a stretch that holds a burst.
+pub fn find(touches: [Touch?]) -> List<Bool> {
+  claim never panics
+  claim result.size == touches.size
+
+  stretches = cut_into_stretches(touches)
+
+  // What a quarter of the stretches reach is part of the workload.
+  peaks = stretches.map(stretch => stretch.peak).sorted()
+  usual_peak = peaks.get(3 * peaks.size / 4) else 0
+
+  var in_burst = List.filled(touches.size, false)
+  for Stretch { start, end, peak } in stretches {
+    if peak <= least_excess * usual_peak + noise_accesses { continue }
+    for at in start..end { in_burst[at] = true }
+  }
+
+  in_burst
+}
+
+// Takes a weight for each operation, and sets those in bursts to 0.
+pub fn leave_out(take weights: List<F64>, in_burst: [Bool]) -> List<F64> {
+  proved require in_burst.size == weights.size
+  claim never panics
+  claim result.size == in_burst.size
+
+  for at, edit weight in weights {
+    if in_burst[at] { weight = 0.0 }
+  }
+
+  weights
+}
+
+fn cut_into_stretches(touches: [Touch?]) -> List<Stretch> {
+  claim never panics
+  claim every stretch in result { stretch.end <= touches.size }
+
+  var stretches = List<Stretch>(), keys = List<Size>(), start = 0
+  for at, entry in touches {
+    if entry is some(touch) and touch.is_access() { keys.push(touch.key) }
+    if keys.size == stretch_accesses or at == touches.size - 1 {
+      stretches.push(Stretch { start, end: at + 1, peak: most_of_one_key(keys) })
+      keys.clear()
+      start = at + 1
+    }
+  }
+
+  stretches
+}
+
+fn most_of_one_key(keys: [Size]) -> Size {
+  var counts = Map<Size, Int>()
+  for key in keys { counts.increment(key) }
+  counts.values().max() else 0
+}
