@@ -237,3 +237,13 @@ test "a burst changes none of the settings, wherever it is and whichever key it 
   expect (found.repeat?.chance else 0.0).is_near(expected.repeat?.chance else 0.0, 0.025)
   expect found.repeat?.nearest == expected.repeat?.nearest
 }
+
+// Rereads at the end.
+
+test "a few rereads at the end don't shrink a store of 10 million keys" {
+  (rereads, fewest) = each((300, 3_000_000), (1000, 2_000_000))
+  sample = reads(10_000_000, 0.0)
+  plan = trace_of(sample + sample[..rereads]).suggest()
+  expect fewest <= plan.initial_keys <= 15_000_000
+  expect hit_rate(log_of(plan, seed: 1), 10_000) < 1.0
+}
