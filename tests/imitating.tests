@@ -247,3 +247,25 @@ test "a few rereads at the end don't shrink a store of 10 million keys" {
   expect fewest <= plan.initial_keys <= 15_000_000
   expect hit_rate(log_of(plan, seed: 1), 10_000) < 1.0
 }
+
+type LargeStore = Int where 50_000 <= it <= 2_000_000
+type SampleSize = Int where 10_000 <= it <= 20_000
+type Rereads = Int where 1 <= it <= 800
+
+// Rereads that are taken for repeats don't count at all. Nor do chance rereads from as far back, so
+// the estimate can even rise a little.
+test "rereads at the end shrink a store no more than they do in the middle" (
+  keys: LargeStore,
+  operations: SampleSize,
+  skew: Percent,
+  count: Rereads,
+  seed: Int,
+) {
+  sample = stream(keys, Phase { ..reading, operations, skew: F64(skew) / 100.0 }, seed)
+  middle = operations / 2
+  rereads = sample[..count]
+  without = trace_of(sample).suggest().initial_keys
+  in_middle = trace_of(sample[..middle] + rereads + sample[middle..]).suggest().initial_keys
+  at_end = trace_of(sample + rereads).suggest().initial_keys
+  expect 0.9 * F64(in_middle) <= F64(at_end) <= 1.5 * F64(without)
+}
