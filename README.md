@@ -199,6 +199,10 @@ Real logs hold some odd operations, and a trace can't always show which they are
 - The rule stops working if bursts touch a quarter of the stretches, as one can in a trace of under 10,000 reads and updates. It also misses a burst that's spread so thinly, over time or over keys, that no peak stands out.
 - It can take a store's first or last moments for a burst, if few keys are live then.
 
+**Rereads at the end.** A trace that has stopped meeting new keys has seen its whole store, as a loop has. That's judged over at least the last tenth of its reads and updates, so fewer rereads than that count as they do in the middle.
+- The rule stops working when the rereads fill that tenth. The suggestion then has about as many keys as the trace names. A loop that stops before its second pass fills a tenth looks like a scan.
+- Wherever they come, rereads lower the estimate unless they're taken for repeats, which is likelier at the end. 300 of them in 100,000 reads turn 10 million keys into 6 million.
+
 ### Age in a trace
 
 A key is as old as its latest insertion in the trace, whatever its name. So only keys that the trace has inserted, and not since deleted, have a known rank by age. A trace with no insertions gets neither of these settings.
@@ -253,4 +257,5 @@ These are only tested:
 - That adding phases to a plan's end leaves the earlier operations alone.
 - `distinct_keys()` and `repeats_within(n)`, against a plain search.
 - A trace's ranks by age, against a plain list, and when the two settings of age are suggested.
+- The rules for odd operations, on traces that have each kind added ([tests/imitating.tests](tests/imitating.tests)).
 - The estimates, on generated and hand-made traces, and not yet on one from a real system.

@@ -87,14 +87,16 @@ pub fn undrawn_keys(draws: [F64], strays: Size, discoveries: [Bool]) -> F64 {
 
 fn chao_estimate(once: F64, twice: F64) -> F64 { once * (once - 1.0) / (2.0 * (twice + 1.0)) }
 
-// How many keys the trace would have met at its slowest pace from any discovery to its end.
+// How many keys the trace would have met at its slowest pace from any discovery to its end. The
+// pace is taken over at least a tenth of the accesses, since a shorter lull may be a few rereads.
 fn discoveries_at_final_pace(discoveries: [Bool]) -> F64 {
   accesses = F64(discoveries.size)
   var fewest = accesses, found = 0.0
   for at, is_discovery in reverse discoveries {
     if not is_discovery { continue }
     found += 1.0
-    fewest = min(fewest, found * accesses / F64(discoveries.size - at))
+    rest = F64(discoveries.size - at)
+    if rest >= accesses / 10.0 { fewest = min(fewest, found * accesses / rest) }
   }
 
   fewest.floor()
