@@ -20,6 +20,8 @@ None.
 14. A plan without a scatter gives the stream that it gave before there were scatters, at the same cost.
 15. A scatter is judged by my plan's worst case over all seeds, so a phase with 1% insertions needs as much room as one with nothing else.
 16. A miss keeps the number that it has without a scatter, and so needs twice the room.
+17. My trace's counts are exact, odd operations included, and its suggestion is one phase with the trace's own length and mix.
+18. A few far repeats, keys that are read once, a burst, or rereads at the end don't decide the rest of a suggestion, within the limits that README.md gives for each.
 
 ## Other rules
 - A write is an update of a live key or an insertion of a new one.

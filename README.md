@@ -189,7 +189,7 @@ Real logs hold some odd operations, and a trace can't always show which they are
 - The imitation makes those repeats near ones, so a small cache hits more often on it, by up to their share of the trace.
 - The rule stops working if half of the repeats are far. It also lets a minority stretch the range within that width, as repeats at 300 do to those from 1 to 100, and lets a near minority set `nearest`.
 
-**Keys that are read once.** These are strays if they get at most a tenth of the reads and updates, and at most a tenth of the other keys are read just twice. The estimate then counts no more of them than there are keys that are read twice, so a suggestion may have fewer keys than the trace names. The rule ignores repeats, and only looks at keys that were there before the trace began.
+**Keys that are read once.** These are strays if they get at most a tenth of the reads, and at most a tenth of the other keys are read just twice. The estimate then counts no more of them than there are keys that are read twice, so a suggestion may have fewer keys than the trace names. Here an update counts as a read and a repeat doesn't, and the keys are those that were there before the trace began.
 - The imitation has no strays, so it hits where they miss. A cache that only just holds the store gains more: 4 points for 1% of strays among 1,000 keys, and 15 points for 5%.
 - The rule stops working past either tenth. Strays then look like the cold keys of a larger store, as they do among keys that are read fewer than about five times each, or in a loop.
 - A stray that the trace deletes stays in the plan, and `initial_keys` that you pass are used as they are.
