@@ -118,12 +118,12 @@ test "far repeats cost an imitation no more than their own share of the hits" (
 
 // Keys that are read once.
 
-// Adds an operation on a new key after the first one, and after every `one_in` from there.
-fn with_strays(steady: Log, one_in: Int, kind: Kind = :read) -> Log {
+// Adds a visit to a new key after the first operation, and after every `one_in` from there.
+fn with_strays(steady: Log, one_in: Int, visit: [Kind] = [:read]) -> Log {
   var log = Log()
   for at, entry in steady {
     log.push(entry)
-    if at % one_in == 0 { log.push((kind, -1 - at)) }
+    if at % one_in == 0 { log.extend(visit.map(kind => (kind, -1 - at))) }
   }
 
   log
@@ -155,7 +155,7 @@ test "a store whose keys are all read many times keeps its size and skew among s
   seed: Int,
 ) {
   steady = stream(keys, Phase { ..reading, operations: 20_000, skew: F64(skew) / 100.0 }, seed)
-  log = with_strays(steady, one_in, if is_update { :update } else { :read })
+  log = with_strays(steady, one_in, [if is_update { :update } else { :read }])
   trace = trace_of(log)
   plan = trace.suggest()
   expect (plan.initial_keys - keys).abs() <= keys / 50
@@ -170,6 +170,72 @@ test "strays that are deleted stay in the plan, which would run out of keys with
   var log = with_strays(stream(100, Phase { ..reading, operations: 20_000 }), 100)
   log += log.filter(entry => entry.1 < 0).map(entry => (Kind.delete, entry.1))
   expect trace_of(log).suggest().initial_keys == 300
+}
+
+// Keys that the trace keeps coming back to, and keys that get one brief visit.
+
+test "each of three pages that are read over and over is in the suggestion" {
+  rounds = each(100, 10_000)
+  var log = Trace<Text>()
+  for _ in 0..rounds {
+    for page in ["home", "news", "home", "shop", "home", "news"] { log.record(:read, page) }
+  }
+
+  expect log.suggest().initial_keys == 3 and log.repeats_within(2) == 4 * rounds - 2
+}
+
+// Goes around this many other keys, with a poll after the first operation and after every `one_in`
+// from there.
+fn with_polls(steady: Log, keys: Size, one_in: Int, kind: Kind = :read) -> Log {
+  var log = Log()
+  for at, entry in steady {
+    log.push(entry)
+    if at % one_in == 0 { log.push((kind, 1_000_000 + at / one_in % keys)) }
+  }
+
+  log
+}
+
+test "1,000 keys that are polled as often as the store is read are imitated too" {
+  (skew, kind, small_rate, large_rate) =
+    each((0.0, Kind.read, 2.5, 21.5), (0.0, :update, 2.5, 21.5), (0.99, :read, 21.0, 37.4))
+
+  log = with_polls(reads(1000, skew), 1000, 1, kind)
+  plan = trace_of(log).suggest()
+  expect hit_rate(log, 100).is_near(small_rate, 0.05)
+  expect hit_rate(log, 1000).is_near(large_rate, 0.05)
+  expect 2000 <= plan.initial_keys <= 2100
+  expect imitation_error(plan, log, [100, 1000]) <= 10.0
+}
+
+test "1,000 keys that are polled a quarter as often are imitated too" {
+  log = with_polls(reads(1000, 0.0), 1000, 4)
+  plan = trace_of(log).suggest()
+  expect hit_rate(log, 1000).is_near(55.6, 0.05)
+  expect 2000 <= plan.initial_keys <= 2100
+  expect imitation_error(plan, log, [1000]) <= 10.0
+}
+
+test "polled keys count, whether they're many or few" {
+  (polled, one_in, fewest, most) = each((5000, 1, 6000, 6300), (100, 20, 1100, 1155))
+  log = with_polls(reads(1000, 0.0), polled, one_in)
+  expect fewest <= trace_of(log).suggest().initial_keys <= most
+}
+
+test "keys that get one brief visit don't inflate a store of 1,000" {
+  (reads_each, updates_each, rate) = each((1, 0, 94.7), (1, 1, 94.8), (10, 0, 95.2))
+  visit = List.filled(reads_each, Kind.read) + List.filled(updates_each, Kind.update)
+  log = with_strays(reads(1000, 0.0), 100, visit)
+  plan = trace_of(log).suggest()
+  expect hit_rate(log, 1000).is_near(rate, 0.05)
+  expect plan.initial_keys == 1000
+  expect imitation_error(plan, log, [1000]) <= 6.0
+}
+
+test "brief visits that fill half of a trace are imitated" {
+  log = with_strays(reads(1000, 0.0), 20, List.filled(20, Kind.read))
+  expect hit_rate(log, 1000).is_near(91.6, 0.05)
+  expect imitation_error(trace_of(log).suggest(), log, [1000]) <= 10.0
 }
 
 // Bursts.
