@@ -24,6 +24,20 @@ pub fn access_weights(touches: [Touch?]) -> List<F64> {
   touches.map(entry => if entry?.is_access() == true { 1.0 } else { 0.0 })
 }
 
+// The key of each access, in order.
+pub fn accessed_keys(touches: [Touch?]) -> List<Size> {
+  touches.filter_map(entry => if entry?.is_access() == true { entry?.key } else { none })
+}
+
+// Whether two of these accesses name the key, and are over a tenth of them apart.
+pub spec fn comes_back_to(accessed: [Size], key: Int) -> Bool {
+  any last in 0..accessed.size {
+    any first in 0..last {
+      accessed[first] == key and accessed[last] == key and 10 * (last - first) > accessed.size
+    }
+  }
+}
+
 // Whether every key's number is below this one.
 pub spec fn has_keys_below(touches: [Touch?], keys: Int) -> Bool {
   every entry in touches {

@@ -70,6 +70,9 @@ pub fn Trace.suggest(self, initial_keys: Size? = none) -> Plan {
   claim result.phases[0].operations == @counts.total()
   claim result.scatter is none
 
+  // An estimate has room for every initial key that the trace comes back to, however regularly.
+  claim if initial_keys is none { result.initial_keys >= @lasting_keys(@keys.size) }
+
   // Only insertions say anything of age.
   claim if @counts.inserts == 0 { not result.phases[0].uses_age() }
 
@@ -77,6 +80,15 @@ pub fn Trace.suggest(self, initial_keys: Size? = none) -> Plan {
   var suggestion = @newest_first_plan(initial_keys, standings) else @ring_plan(initial_keys)
   suggestion.phases[0].victims = age.victims(@touches, standings)
   suggestion
+}
+
+// How many of the trace's first keys are initial ones that get more than one brief visit.
+spec fn Trace.lasting_keys(self, keys: Int) -> Int {
+  range_list(0, keys).count(
+    number => 0 <= number < @keys.size
+      and @keys.value_at(number).is_initial
+      and touch.comes_back_to(touch.accessed_keys(@touches), number)
+  )
 }
 
 // Returns none unless the trace clearly favors its latest insertions.
@@ -148,6 +160,7 @@ fn Trace.estimate_initial_keys(self, shares: [F64]) -> Size {
   proved require shares.size == @touches.size
   claim never panics
   claim result + @touches.size <= plan.key_limit
+  claim result >= @lasting_keys(@keys.size)
 
   var initial_draws = List<F64>(), spare_keys = 0
   for number, count in popularity.draws_by_key(@touches, shares, @keys.size) {

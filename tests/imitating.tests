@@ -238,6 +238,33 @@ test "brief visits that fill half of a trace are imitated" {
   expect imitation_error(trace_of(log).suggest(), log, [1000]) <= 10.0
 }
 
+type PolledKeys = Int where 1 <= it <= 1000
+type PollGap = Int where 1 <= it <= 5
+type VisitSize = Int where 0 <= it <= 5
+
+test "a suggestion has every key that's used all through the trace, among strays or not" (
+  keys: SmallStore,
+  skew: Percent,
+  polled: PolledKeys,
+  poll_gap: PollGap,
+  is_update: Bool,
+  visit_size: VisitSize,
+  seed: Int,
+) {
+  steady = stream(keys, Phase { ..reading, operations: 10_000, skew: F64(skew) / 100.0 }, seed)
+  used = with_polls(steady, polled, poll_gap, if is_update { :update } else { :read })
+  log = with_strays(used, 200, List.filled(visit_size, Kind.read))
+  plan = trace_of(log).suggest()
+  expect plan.initial_keys >= keys_used_throughout(log)
+  expect Workload(plan).remaining(0) == log.size
+}
+
+// The number of keys that are named in both the first and the last third of the log.
+fn keys_used_throughout(log: Log) -> Int {
+  early = Set.of(log.first_items(log.size / 3).map(entry => entry.1))
+  early.intersection(Set.of(log.last_items(log.size / 3).map(entry => entry.1))).size
+}
+
 // Bursts.
 
 // Adds reads of one key from `start` on, with `gap` of the other operations after each.
