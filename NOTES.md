@@ -21,7 +21,8 @@ None.
 15. A scatter is judged by my plan's worst case over all seeds, so a phase with 1% insertions needs as much room as one with nothing else.
 16. A miss keeps the number that it has without a scatter, and so needs twice the room.
 17. My trace's counts are exact, odd operations included, and its suggestion is one phase with the trace's own length and mix.
-18. A few far repeats, keys that are read once, a burst, or rereads at the end don't decide the rest of a suggestion, within the limits that README.md gives for each.
+18. A few far repeats, keys that are read once or get one brief visit, a burst, or rereads at the end don't decide the rest of a suggestion, within the limits that README.md gives for each.
+19. A key that my trace keeps coming back to, from its start to its end, is never left out as a stray.
 
 ## Other rules
 - A write is an update of a live key or an insertion of a new one.

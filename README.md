@@ -194,6 +194,10 @@ Real logs hold some odd operations, and a trace can't always show which they are
 - The rule stops working past either tenth. Strays then look like the cold keys of a larger store, as they do among keys that are read fewer than about five times each, or in a loop.
 - A stray that the trace deletes stays in the plan, and `initial_keys` that you pass are used as they are.
 
+**Brief visits.** A key's visit is brief if it spans at most a tenth of the trace's reads and updates. Only a key with one brief visit can be a stray, as when it's read and at once updated. A key that comes back later than that always counts in the number of keys, however regularly it comes, as it does for a poller or a refresh job.
+- The rule stops working at that tenth, in both directions. A poller that runs for less can have its keys left out. A one-off key that's used for longer counts as one more key, as when it's read and then updated much later.
+- The imitation doesn't go around polled keys in order, so it flatters a cache that's a little too small for them. With 1,000 polled keys beside 1,000 others, a cache of 1,000 gains 6 points, but one of 1,500 gains 60.
+
 **Bursts.** The trace is cut into stretches of 1,000 reads and updates, and a stretch's peak is the most that any one key gets there. The usual peak is the one that a quarter of the stretches reach. A stretch whose peak is over twice that, plus 15, holds a burst, and is left out of the drift, the repeats and the ring's skew.
 - The imitation has no burst, so it lacks those hits.
 - The rule stops working if bursts touch a quarter of the stretches, as one can in a trace of under 10,000 reads and updates. It also misses a burst that's spread so thinly, over time or over keys, that no peak stands out.
@@ -243,6 +247,7 @@ These are proved for every plan:
 These are proved for every trace of Text or Int keys ([measure/trace.stet](measure/trace.stet)). Other types of key run the same code, but aren't covered by these proofs:
 - `record` and `suggest` never panic, and `suggest` always returns. `repeats_within` never panics either, which is proved for Int keys only.
 - `counts` is exact, and the suggested plan has one phase, with the trace's own length and mix. It has no scatter.
+- Unless you pass `initial_keys`, the suggestion has at least as many as the trace comes back to. Those are the keys that it doesn't start by inserting, and that have two reads or updates over a tenth of all its reads and updates apart. That strays are left out is only tested.
 - A trace with no insertions is never given newest first, or oldest-first deletions.
 - `Workload(…)` accepts the suggested plan, unless the `initial_keys` that you passed and the trace's length add up to more than 2^53. Nothing is proved about how well that plan imitates the trace.
 

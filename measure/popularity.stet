@@ -55,9 +55,13 @@ pub fn typical_collision_chance(touches: [Touch?], shares: [F64], stretch: Size)
   chances.get(chances.size / 2)
 }
 
-// How many of these keys are strays: drawn once, in a trace whose other keys are drawn many times.
-// They say nothing of the keys that it missed. `all_draws` includes the draws of any other keys.
-pub fn stray_keys(draws: [F64], all_draws: F64) -> Size {
+// Whether a key only seems rare because its later visits are taken for repeats, as a poll's are.
+pub fn is_regular(draws: F64, visits: Int) -> Bool { draws.round() == 1.0 and visits >= 2 }
+
+// How many more of these keys are drawn once than chance explains, in a trace whose other keys are
+// drawn many times. They're strays or regulars, and say nothing of the keys that it missed.
+// `all_draws` includes the draws of any other keys.
+pub fn surplus_keys(draws: [F64], all_draws: F64) -> Size {
   claim result <= draws.size
 
   once = keys_drawn(draws, 1.0)
@@ -71,13 +75,13 @@ pub fn stray_keys(draws: [F64], all_draws: F64) -> Size {
   max(once - twice, 0)
 }
 
-fn keys_drawn(draws: [F64], times: F64) -> Size { draws.count(count => count.round() == times) }
+pub fn keys_drawn(draws: [F64], times: F64) -> Size { draws.count(count => count.round() == times) }
 
 // The number of keys that were never drawn, judging by those that were drawn only once or twice.
 // This is Chao's estimate, which is right for equally popular keys, and low for skewed ones.
 // `discoveries` says which of the trace's accesses met one of these keys for the first time.
-pub fn undrawn_keys(draws: [F64], strays: Size, discoveries: [Bool]) -> F64 {
-  once = F64(keys_drawn(draws, 1.0) - strays)
+pub fn undrawn_keys(draws: [F64], surplus: Size, discoveries: [Bool]) -> F64 {
+  once = F64(keys_drawn(draws, 1.0) - surplus)
   twice = F64(keys_drawn(draws, 2.0))
 
   // A loop draws each key once and then repeats it, which looks like a sample of a huge store. But

@@ -23,7 +23,7 @@ test "strays need a tenth of the draws at most, and a tenth of the other keys dr
   )
 
   draws = List.filled(once, 1.0) + List.filled(twice, 2.0) + List.filled(100 - twice, 4.0)
-  expect stray_keys(draws, all_draws) == strays
+  expect surplus_keys(draws, all_draws) == strays
 }
 
 // A lull counts only if it and the discovery before it fill a tenth of the accesses.

@@ -8,6 +8,7 @@ import ./newest
 import ./popularity
 import ./repeats
 import ./touch { Touch }
+import ./visits
 
 // K is the trace's own type of key, such as Text or Int.
 pub type Trace<K: Key + Copy + Owned> {
@@ -162,17 +163,25 @@ fn Trace.estimate_initial_keys(self, shares: [F64]) -> Size {
   claim result + @touches.size <= plan.key_limit
   claim result >= @lasting_keys(@keys.size)
 
-  var initial_draws = List<F64>(), spare_keys = 0
+  visit_counts = visits.count_by_key(touch.accessed_keys(@touches), @keys.size)
+  var initial_draws = List<F64>(), regular_draws = List<F64>(), spare_keys = 0
   for number, count in popularity.draws_by_key(@touches, shares, @keys.size) {
+    invariant initial_draws.size - spare_keys >= @lasting_keys(number)
+
     KeyState { is_initial, last_touched } = @keys.value_at(number)
     if not is_initial { continue }
     initial_draws.push(count)
-    if count.round() == 1.0 and last_touched is not none { spare_keys += 1 }
+    if popularity.is_regular(count, visit_counts[number]) {
+      regular_draws.push(count)
+    } else if count.round() == 1.0 and last_touched is not none {
+      spare_keys += 1
+    }
   }
 
   drawn = initial_draws.count(count => count > 0.0)
-  strays = popularity.stray_keys(initial_draws, shares.sum())
-  estimate = F64(drawn - strays) + popularity.undrawn_keys(initial_draws, strays, @discoveries())
+  surplus = popularity.surplus_keys(initial_draws, shares.sum())
+  strays = max(surplus - popularity.keys_drawn(regular_draws, 1.0), 0)
+  estimate = F64(drawn - strays) + popularity.undrawn_keys(initial_draws, surplus, @discoveries())
 
   // Deletions can reveal more keys than that, and need a stray that they name to stay in the plan.
   // A long scan can imply more than a plan may have.

@@ -238,6 +238,16 @@ test "brief visits that fill half of a trace are imitated" {
   expect imitation_error(trace_of(log).suggest(), log, [1000]) <= 10.0
 }
 
+test "keys are strays until their visits span over a tenth of the reads and updates" {
+  (span, gap, keys) = each((1000, 100, 100), (1001, 143, 200))
+  var log = stream(100, Phase { ..reading, operations: 10_000 })
+  for key in 1..=100 {
+    for step in 0..=span by gap { log[5000 + key + step] = (:read, -key) }
+  }
+
+  expect trace_of(log).suggest().initial_keys == keys
+}
+
 type PolledKeys = Int where 1 <= it <= 1000
 type PollGap = Int where 1 <= it <= 5
 type VisitSize = Int where 0 <= it <= 5
