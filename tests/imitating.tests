@@ -222,6 +222,13 @@ test "polled keys count, whether they're many or few" {
   expect fewest <= trace_of(log).suggest().initial_keys <= most
 }
 
+test "polled keys don't let strays inflate a store" {
+  (keys, operations, polled, one_in) = each((6, 15_000, 2, 3), (1000, 100_000, 20_000, 1))
+  used = with_polls(stream(keys, Phase { ..reading, operations }), polled, one_in)
+  log = with_strays(used, used.size / 149)
+  expect trace_of(log).suggest().initial_keys == keys + polled
+}
+
 test "keys that get one brief visit don't inflate a store of 1,000" {
   (reads_each, updates_each, rate) = each((1, 0, 94.7), (1, 1, 94.8), (10, 0, 95.2))
   visit = List.filled(reads_each, Kind.read) + List.filled(updates_each, Kind.update)
