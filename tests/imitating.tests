@@ -276,6 +276,22 @@ test "a suggestion has every key that's used all through the trace, among strays
   expect Workload(plan).remaining(0) == log.size
 }
 
+type Rounds = Int where 5 <= it <= 4000
+
+test "polls that go around at least five times add just their own keys to a store with strays" (
+  keys: SmallStore,
+  skew: Percent,
+  rounds: Rounds,
+  poll_gap: PollGap,
+  visit_size: VisitSize,
+  seed: Int,
+) {
+  steady = stream(keys, Phase { ..reading, operations: 20_000, skew: F64(skew) / 100.0 }, seed)
+  polled = steady.size / poll_gap / rounds
+  log = with_strays(with_polls(steady, polled, poll_gap), 200, List.filled(visit_size, Kind.read))
+  expect (trace_of(log).suggest().initial_keys - keys - polled).abs() <= keys / 20
+}
+
 // The number of keys that are named in both the first and the last third of the log.
 fn keys_used_throughout(log: Log) -> Int {
   early = Set.of(log.first_items(log.size / 3).map(entry => entry.1))
