@@ -191,6 +191,7 @@ Real logs hold some odd operations, and a trace can't always show which they are
 
 **Keys that are read once.** These are strays if they get at most a tenth of the reads, and at most a tenth of the other keys are read just twice. The estimate then counts no more of them than there are keys that are read twice, so a suggestion may have fewer keys than the trace names. Here an update counts as a read and a repeat doesn't, and the keys are those that were there before the trace began.
 - The imitation has no strays, so it hits where they miss. A cache that only just holds the store gains more: 4 points for 1% of strays among 1,000 keys, and 15 points for 5%.
+- A key that only seems rare because its visits are taken for repeats, as a polled key's are, counts toward neither tenth. That takes two visits if it seems to be read once, and five if twice.
 - The rule stops working past either tenth. Strays then look like the cold keys of a larger store, as they do among keys that are read fewer than about five times each, or in a loop.
 - A stray that the trace deletes stays in the plan, and `initial_keys` that you pass are used as they are.
 
@@ -247,7 +248,7 @@ These are proved for every plan:
 These are proved for every trace of Text or Int keys ([measure/trace.stet](measure/trace.stet)). Other types of key run the same code, but aren't covered by these proofs:
 - `record` and `suggest` never panic, and `suggest` always returns. `repeats_within` never panics either, which is proved for Int keys only.
 - `counts` is exact, and the suggested plan has one phase, with the trace's own length and mix. It has no scatter.
-- Unless you pass `initial_keys`, the suggestion has at least as many as the trace comes back to. Those are the keys that it doesn't start by inserting, and that have two reads or updates over a tenth of all its reads and updates apart. That strays are left out is only tested.
+- Unless you pass `initial_keys`, the suggestion has at least as many initial keys as the trace comes back to. Those are the keys whose first and last read or update are over a tenth of its reads and updates apart, less any that it first saw being inserted. Recording each operation under the right key and kind is only tested, and so is leaving strays out.
 - A trace with no insertions is never given newest first, or oldest-first deletions.
 - `Workload(…)` accepts the suggested plan, unless the `initial_keys` that you passed and the trace's length add up to more than 2^53. Nothing is proved about how well that plan imitates the trace.
 

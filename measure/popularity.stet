@@ -56,20 +56,27 @@ pub fn typical_collision_chance(touches: [Touch?], shares: [F64], stretch: Size)
 }
 
 // Whether a key only seems rare because its later visits are taken for repeats, as a poll's are.
-pub fn is_regular(draws: F64, visits: Int) -> Bool { draws.round() == 1.0 and visits >= 2 }
+// A cold key's repeats often give it an extra visit or two, and the cold keys that are drawn twice
+// are what tells a large store from strays. So it takes more visits to set one of those aside.
+pub fn is_regular(draws: F64, visits: Int) -> Bool {
+  (draws.round() == 1.0 and visits >= 2) or (draws.round() == 2.0 and visits >= 5)
+}
 
 // How many more of these keys are drawn once than chance explains, in a trace whose other keys are
 // drawn many times. They're strays or regulars, and say nothing of the keys that it missed.
-// `all_draws` includes the draws of any other keys.
-pub fn surplus_keys(draws: [F64], all_draws: F64) -> Size {
+// `regular_draws` repeats the regulars' draws, and `all_draws` includes those of any other keys.
+pub fn surplus_keys(draws: [F64], regular_draws: [F64], all_draws: F64) -> Size {
+  proved require keys_drawn(regular_draws, 2.0) <= keys_drawn(draws, 2.0)
   claim result <= draws.size
 
   once = keys_drawn(draws, 1.0)
-  twice = keys_drawn(draws, 2.0)
+  twice = keys_drawn(draws, 2.0) - keys_drawn(regular_draws, 2.0)
+  brief = once - keys_drawn(regular_draws, 1.0)
 
   // The cold keys of a steep skew get few draws too, but many of those are drawn twice.
   are_others_drawn_often = 10 * twice <= draws.count(count => count.round() >= 2.0)
-  if not (are_others_drawn_often and 10.0 * F64(once) <= all_draws) { return 0 }
+  are_few = 10.0 * F64(brief) <= all_draws - regular_draws.sum()
+  if not (are_others_drawn_often and are_few) { return 0 }
 
   // Even such a store has keys that are drawn once by chance, but fewer than are drawn twice.
   max(once - twice, 0)

@@ -23,7 +23,22 @@ test "strays need a tenth of the draws at most, and a tenth of the other keys dr
   )
 
   draws = List.filled(once, 1.0) + List.filled(twice, 2.0) + List.filled(100 - twice, 4.0)
-  expect surplus_keys(draws, all_draws) == strays
+  expect surplus_keys(draws, [], all_draws) == strays
+}
+
+test "regulars count toward neither tenth" {
+  (all_draws, surplus) = each((1000.0, 350), (999.0, 0))
+  regular_draws = List.filled(300, 1.0) + List.filled(100, 2.0)
+  draws = regular_draws + List.filled(50, 1.0) + List.filled(100, 4.0)
+  expect surplus_keys(draws, regular_draws, all_draws) == surplus
+}
+
+test is_regular {
+  1.4, 1  => false
+  1.4, 2  => true
+  1.6, 4  => false
+  1.6, 5  => true
+  2.6, 10 => false
 }
 
 // A lull counts only if it and the discovery before it fill a tenth of the accesses.

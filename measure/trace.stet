@@ -167,6 +167,7 @@ fn Trace.estimate_initial_keys(self, shares: [F64]) -> Size {
   var initial_draws = List<F64>(), regular_draws = List<F64>(), spare_keys = 0
   for number, count in popularity.draws_by_key(@touches, shares, @keys.size) {
     invariant initial_draws.size - spare_keys >= @lasting_keys(number)
+    invariant popularity.keys_drawn(regular_draws, 2.0) <= popularity.keys_drawn(initial_draws, 2.0)
 
     KeyState { is_initial, last_touched } = @keys.value_at(number)
     if not is_initial { continue }
@@ -179,7 +180,7 @@ fn Trace.estimate_initial_keys(self, shares: [F64]) -> Size {
   }
 
   drawn = initial_draws.count(count => count > 0.0)
-  surplus = popularity.surplus_keys(initial_draws, shares.sum())
+  surplus = popularity.surplus_keys(initial_draws, regular_draws, shares.sum())
   strays = max(surplus - popularity.keys_drawn(regular_draws, 1.0), 0)
   estimate = F64(drawn - strays) + popularity.undrawn_keys(initial_draws, surplus, @discoveries())
 
