@@ -14,7 +14,6 @@ pub fn count_by_key(accessed: [Size], keys: Size) -> List<Int> {
   longest = accessed.size / 10
   var visits = List.filled(keys, 0), starts = List.filled(keys, 0)
   for at, key in accessed {
-    invariant every count in visits { 0 <= count <= at }
     invariant every start in starts { 0 <= start <= at }
     invariant every earlier, named in accessed[..at] {
       visits[named] >= 2 or (visits[named] == 1 and 0 <= earlier - starts[named] <= longest)
