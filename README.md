@@ -191,12 +191,12 @@ Real logs hold some odd operations, and a trace can't always show which they are
 
 **Keys that are read once.** These are strays if they get at most a tenth of the reads, and at most a tenth of the other keys are read just twice. The estimate then counts no more of them than there are keys that are read twice, so a suggestion may have fewer keys than the trace names. Here an update counts as a read and a repeat doesn't, and the keys are those that were there before the trace began.
 - The imitation has no strays, so it hits where they miss. A cache that only just holds the store gains more: 4 points for 1% of strays among 1,000 keys, and 15 points for 5%.
-- A key that only seems rare because its visits are taken for repeats, as a polled key's are, counts toward neither tenth. That takes two visits if it seems to be read once, and five if twice.
 - The rule stops working past either tenth. Strays then look like the cold keys of a larger store, as they do among keys that are read fewer than about five times each, or in a loop.
 - A stray that the trace deletes stays in the plan, and `initial_keys` that you pass are used as they are.
 
 **Brief visits.** A key's visit is brief if it spans at most a tenth of the trace's reads and updates. Only a key with one brief visit can be a stray, as when it's read and at once updated. A key that comes back later than that always counts in the number of keys, however regularly it comes, as it does for a poller or a refresh job.
 - The rule stops working at that tenth, in both directions. A poller that runs for less can have its keys left out. A one-off key that's used for longer counts as one more key, as when it's read and then updated much later.
+- A polled key can seem to be read only once or twice, since its later reads are taken for repeats. It doesn't count toward the two tenths for strays if it has a second visit, or a fifth if it seems to be read twice. So polls that go around fewer than five times can still let strays inflate a store.
 - The imitation doesn't go around polled keys in order, so it flatters a cache that's a little too small for them. With 1,000 polled keys beside 1,000 others, a cache of 1,000 gains 6 points, but one of 1,500 gains 60.
 
 **Bursts.** The trace is cut into stretches of 1,000 reads and updates, and a stretch's peak is the most that any one key gets there. The usual peak is the one that a quarter of the stretches reach. A stretch whose peak is over twice that, plus 15, holds a burst, and is left out of the drift, the repeats and the ring's skew.
