@@ -26,7 +26,7 @@ fn main() {
 }
 ```
 
-Keys are Ints. Load `workload.key_of(n)` into your store first, for each number n from 0 to `initial_keys - 1`, or start with none and a phase of insertions. A key is its own number unless the plan has a scatter. An operation's kind is `read`, `update`, `insert`, `delete`, `read_miss` or `delete_miss`. `Workload(…)` fails with `InvalidPlan` if a setting makes no sense.
+Keys are Ints. Load `workload.key_of(n)` into your store first, for each number n from 0 to `initial_keys - 1`, or start with none and a phase of insertions. A key is its own number unless the plan has a scatter. An operation's kind is `read`, `update`, `insert`, `delete`, `read_miss` or `delete_miss`. A write is an update of a live key, or an insertion, which takes the next unused number. `Workload(…)` fails with `InvalidPlan` if a setting makes no sense.
 
 | Setting | What it means | Default |
 |-|-|-|
@@ -70,7 +70,7 @@ fn main() {
 }
 ```
 
-Keys are as old as their insertions, over the whole stream, and number 0 is the oldest. Reads and updates don't renew a key. Under `:newest_first`, rank r is the r-th newest live key at that moment, whatever the hot spots. The ring keeps its own rules meanwhile, and a later phase can return to it. A newest-first phase with a drift is refused as `drift_without_ring`. `:oldest_key` works under either ranking.
+Keys are as old as their insertions, over the whole stream, and number 0 is the oldest. Reads and updates don't renew a key. Under `:newest_first`, rank r is the r-th newest live key at that moment, whatever the hot spots. The ring keeps its own rules meanwhile, and a later phase can return to it. A newest-first phase with any drift is refused as `drift_without_ring`, even if its step is 0 or its period is never reached. `:oldest_key` works under either ranking.
 
 If any phase has either setting, the whole stream keeps an index of its deletions. A trillion keys still start at once, an operation's time grows only with the logarithm of the plan's keys and operations, and the index stays small while few keys are live. A feed's operation took 200 to 500 ns, or about 1,000 ns with a million deletions scattered over a trillion keys.
 
@@ -210,7 +210,7 @@ Real logs hold some odd operations, and a trace can't always show which they are
 
 ### Age in a trace
 
-A key is as old as its latest insertion in the trace, whatever its name. So only keys that the trace has inserted, and not since deleted, have a known rank by age. A trace with no insertions gets neither of these settings.
+A key is as old as its latest insertion in the trace, whatever its name, and even if it was already live. So only keys that the trace has inserted, and not since deleted, have a known rank by age, and the others count as older than all of those. A trace with no insertions gets neither of these settings.
 
 **Oldest first** is suggested if at least 100 deletions name such a key, and at least 95% of those name the oldest one. A trace that ends before its own insertions expire doesn't show it.
 
