@@ -1,16 +1,11 @@
 // Checks streams that pick keys by age.
 import workloads { Drift, Fallback, InvalidPlan, Mix, Phase, Plan, Ranking, Workload }
+import ./helpers { run }
 
 // This skew is so steep that only rank 1 is ever drawn.
 const reading = Phase { operations: 1, mix: Mix { reads: 1 }, skew: 100.0 }
 const newest = Phase { ..reading, ranking: :newest_first }
 const expiring = Phase { ..reading, mix: Mix { deletes: 1 }, victims: :oldest_key }
-
-fn run(edit workload: Workload) -> Text {
-  var lines = List<Text>()
-  while workload.next() is some(operation) { lines.push("{operation.kind} {operation.key}") }
-  lines.join(", ")
-}
 
 test "deletions take the oldest key, wherever the hot spots put it" {
   phase = Phase { ..expiring, operations: 11, ranking: each(Ranking.all) }

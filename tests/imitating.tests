@@ -1,37 +1,11 @@
 // Checks suggestions by a cache's hit rates, and that a few odd operations don't sway them.
-import lru
 import random
 import workloads { Drift, Kind, Mix, Phase, Plan, Repeat, Trace, Workload }
-
-type Log = List<(Kind, Int)>
+import ./helpers { Log, hit_rate, log_of, stream, trace_of }
 
 const reading = Phase { operations: 100_000, mix: Mix { reads: 1 }, skew: 0.0 }
 
-fn log_of(plan: Plan, seed: Int) -> Log {
-  Workload(plan, seed).map(operation => (operation.kind, operation.key))
-}
-
-fn stream(initial_keys: Size, phase: Phase, seed: Int = 0) -> Log {
-  log_of(Plan { initial_keys, phases: [phase] }, seed)
-}
-
 fn reads(keys: Size, skew: F64) -> Log { stream(keys, Phase { ..reading, skew }) }
-
-fn trace_of(log: Log) -> Trace<Int> {
-  var trace = Trace<Int>()
-  for (kind, key) in log { trace.record(kind, key) }
-  trace
-}
-
-// The percentage of these reads and updates that a least-recently-used cache answers.
-fn hit_rate(log: Log, size: Size) -> F64 {
-  var cache = lru.Lru<Int, ()>.new(size, size), hits = 0.0
-  for (_, key) in log {
-    if cache.get(key) is none { _ = cache.put(key, (), 1) } else { hits += 1.0 }
-  }
-
-  100.0 * hits / F64(log.size)
-}
 
 // The most points that a plan's hit rate is from the log's, at any of these sizes of cache.
 fn imitation_error(plan: Plan, log: Log, sizes: [Size]) -> F64 {

@@ -1,15 +1,7 @@
 import workloads { Drift, InvalidPlan, Kind, Mix, Phase, Plan, Repeat, Trace, Workload }
+import ./helpers { stream, trace_of }
 
 const reading = Phase { operations: 40_000, mix: Mix { reads: 1 }, skew: 1.0 }
-
-fn trace_of(initial_keys: Size, phase: Phase) -> Trace<Int> {
-  var log = Trace<Int>()
-  for operation in Workload(Plan { initial_keys, phases: [phase] }) {
-    log.record(operation.kind, operation.key)
-  }
-
-  log
-}
 
 test "a trace counts its operations, keys and repeats" {
   var log = Trace<Text>()
@@ -52,19 +44,19 @@ test "a trace's counts agree with a search of its operations" (events: List<(Kin
 test "the skew is recovered when the number of keys is known" {
   skew = each(0.5, 0.8, 1.0, 1.5)
   keys = each(1000, 1_000_000)
-  plan = trace_of(keys, Phase { ..reading, skew }).suggest(keys)
+  plan = trace_of(stream(keys, Phase { ..reading, skew })).suggest(keys)
   expect plan.initial_keys == keys and plan.phases[0].skew.is_near(skew, 0.025)
 }
 
 test "the skew is recovered from a store that grows or shrinks" {
   (keys, mix) =
     each((10_000, Mix { reads: 1, inserts: 1 }), (30_000, Mix { updates: 1, deletes: 1 }))
-  plan = trace_of(keys, Phase { ..reading, mix, skew: 0.7 }).suggest(keys)
+  plan = trace_of(stream(keys, Phase { ..reading, mix, skew: 0.7 })).suggest(keys)
   expect plan.phases[0].skew.is_near(0.7, 0.015)
 }
 
 test "keys that the trace never touched are estimated" {
-  log = trace_of(100_000, Phase { ..reading, skew: 0.0 })
+  log = trace_of(stream(100_000, Phase { ..reading, skew: 0.0 }))
   plan = log.suggest()
   expect log.distinct_keys() < 40_000 and 95_000 < plan.initial_keys < 105_000
   expect plan.phases[0].skew < 0.15
@@ -72,50 +64,48 @@ test "keys that the trace never touched are estimated" {
 
 test "inserted keys aren't initial ones, and keys that are only deleted are" {
   mix = Mix { reads: 1, inserts: 1 }
-  expect trace_of(0, Phase { ..reading, operations: 500, mix }).suggest().initial_keys == 0
+  expect trace_of(stream(0, Phase { ..reading, operations: 500, mix })).suggest().initial_keys == 0
   deleting = Phase { ..reading, operations: 500, mix: Mix { deletes: 1 } }
-  expect trace_of(500, deleting).suggest().initial_keys == 500
+  expect trace_of(stream(500, deleting)).suggest().initial_keys == 500
 }
 
 test "a key that's first read or updated is an initial one" {
   mix = each(Mix { reads: 1 }, Mix { updates: 1 })
-  expect trace_of(20, Phase { ..reading, operations: 2000, mix }).suggest().initial_keys == 20
+  expect trace_of(stream(20, Phase { ..reading, operations: 2000, mix })).suggest().initial_keys
+    == 20
 }
 
 test "any trace suggests a plan that runs, with its own length" (
   events: List<(Kind, u8)>,
   initial_keys: u8?,
 ) {
-  var log = Trace<u8>()
-  for (kind, key) in events { log.record(kind, key % 8) }
+  log = trace_of(events.map(((kind, key)) => (kind, key % 8)))
   expect Workload(log.suggest(initial_keys.map(keys => Size(keys)))).count() == events.size
 }
 
 test "drift is found, and doesn't flatten the skew" {
   period = each(3000, 8000, 20_000)
   drifting = Phase { ..reading, skew: 1.1, drift: Drift { period, step: 1000 } }
-  phase = trace_of(100_000, drifting).suggest(100_000).phases[0]
+  phase = trace_of(stream(100_000, drifting)).suggest(100_000).phases[0]
   expect phase.drift is some(drift) and 0.75 < F64(drift.period) / F64(period) < 1.35
   expect phase.skew.is_near(1.1, 0.03)
 }
 
 test "a suggested drift replaces the hot keys" {
   drifting = Phase { ..reading, skew: 1.1, drift: Drift { period: 8000, step: 1000 } }
-  phase = trace_of(10_000, drifting).suggest(10_000).phases[0]
+  phase = trace_of(stream(10_000, drifting)).suggest(10_000).phases[0]
   expect phase.drift?.step == 100
 }
 
 test "chance matches in a short trace aren't drift" {
-  plan = Plan { initial_keys: 2000, phases: [Phase { ..reading, operations: 300, skew: 0.5 }] }
+  phase = Phase { ..reading, operations: 300, skew: 0.5 }
   for seed in 0..100 {
-    var log = Trace<Int>()
-    for operation in Workload(plan, seed) { log.record(operation.kind, operation.key) }
-    expect log.suggest().phases[0].drift is none
+    expect trace_of(stream(2000, phase, seed)).suggest().phases[0].drift is none
   }
 }
 
 test "a steady trace has no drift, and its hot keys aren't repeats" {
-  log = trace_of(each(10, 1000, 1_000_000), Phase { ..reading, skew: each(0.0, 0.8, 1.5) })
+  log = trace_of(stream(each(10, 1000, 1_000_000), Phase { ..reading, skew: each(0.0, 0.8, 1.5) }))
   phase = log.suggest().phases[0]
   expect phase.drift is none and phase.repeat is none
 }
@@ -124,7 +114,7 @@ test "repeats are found, and aren't taken for skew or drift" {
   chance = each(0.2, 0.7)
   (nearest, farthest) = each((1, 8), (100, 200))
   repeating = Phase { ..reading, skew: 0.8, repeat: Repeat { chance, nearest, farthest } }
-  phase = trace_of(10_000, repeating).suggest(10_000).phases[0]
+  phase = trace_of(stream(10_000, repeating)).suggest(10_000).phases[0]
   repeat = phase.repeat else panic("no repeats were found")
   expect repeat.chance.is_near(chance, 0.025)
   expect (repeat.nearest - nearest).abs() <= nearest / 20
@@ -135,7 +125,7 @@ test "repeats are found, and aren't taken for skew or drift" {
 test "drift is found behind many repeats" {
   repeat = Repeat { chance: 0.8, farthest: 20 }
   both = Phase { ..reading, repeat, drift: Drift { period: 10_000, step: 300 } }
-  phase = trace_of(10_000, both).suggest(10_000).phases[0]
+  phase = trace_of(stream(10_000, both)).suggest(10_000).phases[0]
   expect phase.drift is some(drift) and 7500 < drift.period < 13_500
   expect phase.repeat is some(found) and found.chance.is_near(0.8, 0.025)
   expect phase.skew.is_near(1.0, 0.05)
@@ -143,7 +133,7 @@ test "drift is found behind many repeats" {
 
 test "keys that come and go aren't drift" {
   churning = Phase { ..reading, mix: Mix { reads: 8, inserts: 1, deletes: 1 }, skew: 0.0 }
-  expect trace_of(each(500, 4000), churning).suggest().phases[0].drift is none
+  expect trace_of(stream(each(500, 4000), churning)).suggest().phases[0].drift is none
 }
 
 test "a scan that loops is all repeats at its own length" {
@@ -172,7 +162,7 @@ test "a trace of bursts suggests a plan that runs" (bursts: [(Kind, u8, u8); 8])
 test "more initial keys than a plan may have are refused by the workload" {
   mix = Mix { reads: 9, inserts: 1 }
   drifting = Phase { ..reading, mix, skew: 1.5, drift: Drift { period: 5000, step: 100 } }
-  plan = trace_of(10_000, drifting).suggest(1 << 56)
+  plan = trace_of(stream(10_000, drifting)).suggest(1 << 56)
   expect plan.phases[0].drift is not none
   expect Workload(plan) fails InvalidPlan { problem: :too_many_keys, .. }
 }
@@ -181,7 +171,7 @@ test "sessions of 300 reads aren't imitated by reading one key forever" {
   var log = Trace<Int>()
   for step in 0..30_000 { log.record(:read, step / 300) }
   plan = log.suggest()
-  expect 70 < trace_of(plan.initial_keys, plan.phases[0]).distinct_keys() < 130
+  expect 70 < trace_of(stream(plan.initial_keys, plan.phases[0])).distinct_keys() < 130
 }
 
 type SessionLength = Int where 2 <= it <= 600
@@ -208,7 +198,7 @@ test "one insertion doesn't turn a loop over 1,500 keys into a skewed million" {
 }
 
 test "misses at its end don't hide the keys that a trace never touched" {
-  var log = trace_of(100_000, Phase { ..reading, skew: 0.0 })
+  var log = trace_of(stream(100_000, Phase { ..reading, skew: 0.0 }))
   for _ in 0..reading.operations { log.record(:read_miss, -1) }
   expect 95_000 < log.suggest().initial_keys < 105_000
 }
@@ -240,14 +230,9 @@ test "operations on other keys at a trace's ends don't change its initial keys" 
   seed: Int,
 ) {
   kind = each(Kind.insert, :read_miss, :delete_miss)
-  plan = Plan { initial_keys: 300, phases: [Phase { ..reading, operations: 100, skew: 0.0 }] }
-  var plain = Trace<Int>(), padded = Trace<Int>()
-  for step in 0..Int(before) { padded.record(kind, 1000 + step) }
-  for operation in Workload(plan, seed) {
-    plain.record(operation.kind, operation.key)
-    padded.record(operation.kind, operation.key)
-  }
-
-  for step in 0..Int(after) { padded.record(kind, 2000 + step) }
-  expect padded.suggest().initial_keys == plain.suggest().initial_keys
+  plain = stream(300, Phase { ..reading, operations: 100, skew: 0.0 }, seed)
+  padded = List.filled_by(Int(before), step => (kind, 1000 + step))
+    + plain
+    + List.filled_by(Int(after), step => (kind, 2000 + step))
+  expect trace_of(padded).suggest().initial_keys == trace_of(plain).suggest().initial_keys
 }

@@ -1,7 +1,7 @@
 // Checks what's suggested for traces whose keys are picked by age.
-import lru
 import random
 import workloads { Drift, Kind, Mix, Phase, Plan, Ranking, Repeat, Trace, Victims, Workload }
+import ./helpers { Log, hit_rate, log_of, stream, trace_of }
 
 const feed = Phase {
   operations: 30_000,
@@ -12,6 +12,8 @@ const feed = Phase {
 
 // The names sort in no relation to their numbers.
 fn name_of(key: Int) -> Text { "post/{key *% 0x5851_f42d_4c95_7f2d}" }
+
+fn named(log: Log) -> List<(Kind, Text)> { log.map(((kind, key)) => (kind, name_of(key))) }
 
 fn record_all(edit log: Trace<Text>, kind: Kind, keys: [Text]) {
   for key in keys { log.record(kind, key) }
@@ -56,46 +58,28 @@ test "only an insertion renews a key" {
   expect (log.suggest().phases[0].victims is :oldest_key) == (kind is :insert)
 }
 
-fn trace_of(initial_keys: Size, phase: Phase, seed: Int = 0) -> Trace<Text> {
-  var log = Trace<Text>()
-  for operation in Workload(Plan { initial_keys, phases: [phase] }, seed) {
-    log.record(operation.kind, name_of(operation.key))
-  }
-
-  log
-}
-
-// The share of reads that a least-recently-used cache answers.
-fn hit_rate(plan: Plan, size: Size) -> F64 {
-  var cache = lru.Lru<Int, ()>.new(size, size), reads = 0.0, hits = 0.0
-  for operation in Workload(plan) {
-    if operation.kind is :read { reads += 1.0 }
-    if cache.get(operation.key) is none { _ = cache.put(operation.key, (), 1) } else { hits += 1.0 }
-  }
-
-  hits / reads
-}
-
 const long_feed = Phase { ..feed, operations: 200_000 }
 
 test "a feed mostly reads inserted keys, and its imitation has the same hit rates" {
   set_time_limit(120s)
-  plan = Plan { initial_keys: 100_000, phases: [long_feed] }
-  reads = Workload(plan).filter(operation => operation.kind is :read)
-  expect 0.70 <= F64(reads.count(operation => operation.key >= 100_000)) / F64(reads.size) <= 0.73
+  log = stream(100_000, long_feed)
+  reads = log.filter(entry => entry.0 is :read)
+  expect 0.70 <= F64(reads.count(entry => entry.1 >= 100_000)) / F64(reads.size) <= 0.73
 
-  imitation = trace_of(100_000, long_feed).suggest(100_000)
-  phase = imitation.phases[0]
+  plan = trace_of(named(log)).suggest(100_000)
+  phase = plan.phases[0]
   expect phase.ranking is :newest_first and phase.skew.is_near(0.99, 0.015)
   expect phase.drift is none and phase.repeat is none
-  for (size, expected) in [(100, 0.294), (1000, 0.505), (10_000, 0.726)] {
-    rate = hit_rate(plan, size)
-    expect rate.is_near(expected, 0.01) and hit_rate(imitation, size).is_near(rate, 0.03)
+
+  imitation = log_of(plan)
+  for (size, expected) in [(100, 29.4), (1000, 50.5), (10_000, 72.6)] {
+    rate = hit_rate(log, size)
+    expect rate.is_near(expected, 1.0) and hit_rate(imitation, size).is_near(rate, 3.0)
   }
 }
 
 test "the same plan on the ring gets the suggestion that it did before keys had ages" {
-  log = trace_of(100_000, Phase { ..long_feed, ranking: :ring })
+  log = trace_of(named(stream(100_000, Phase { ..long_feed, ranking: :ring })))
   phase = Phase { operations: 200_000, mix: log.counts, skew: 0.99 }
   expect log.suggest(100_000) == Plan { initial_keys: 100_000, phases: [phase] }
 }
@@ -103,7 +87,7 @@ test "the same plan on the ring gets the suggestion that it did before keys had 
 test "a feed's skew is recovered without its number of keys" {
   skew = each(0.5, 0.8, 1.5)
   updating = Phase { ..feed, skew, mix: Mix { updates: 9, inserts: 1, read_misses: 1 } }
-  phase = trace_of(each(0, 50_000), updating).suggest().phases[0]
+  phase = trace_of(named(stream(each(0, 50_000), updating))).suggest().phases[0]
   expect phase.ranking is :newest_first and phase.skew.is_near(skew, 0.025)
   expect phase.drift is none and phase.repeat is none
 }
@@ -112,7 +96,7 @@ test "a queue's ranking and its deletions are found apart from each other" {
   ranking = each(Ranking.all)
   victims = each(Victims.any_key, :oldest_key)
   queue = Phase { ..feed, mix: Mix { reads: 3, inserts: 1, deletes: 1 }, ranking, victims }
-  phase = trace_of(1000, queue).suggest().phases[0]
+  phase = trace_of(named(stream(1000, queue))).suggest().phases[0]
   expect phase.ranking == ranking and phase.victims == victims
   if ranking is :newest_first {
     expect phase.skew.is_near(0.99, 0.025) and phase.repeat is none
@@ -122,7 +106,7 @@ test "a queue's ranking and its deletions are found apart from each other" {
 test "a feed's repeats are told from its ranking" {
   (chance, nearest, farthest) = each((0.3, 1, 50), (0.7, 1, 8), (0.5, 100, 200))
   repeating = Phase { ..feed, repeat: Repeat { chance, nearest, farthest } }
-  phase = trace_of(100_000, repeating).suggest(100_000).phases[0]
+  phase = trace_of(named(stream(100_000, repeating))).suggest(100_000).phases[0]
   expect phase.ranking is :newest_first and phase.skew.is_near(0.99, 0.03)
   repeat = phase.repeat else panic("no repeats were found")
   expect repeat.chance.is_near(chance, 0.025)
@@ -133,24 +117,24 @@ test "a feed's repeats are told from its ranking" {
 test "repeats of new keys aren't newest first" {
   repeat = Repeat { chance: 0.7, farthest: 20 }
   phase = Phase { ..feed, ranking: :ring, skew: each(0.0, 1.0), repeat }
-  expect trace_of(each(0, 100_000), phase).suggest().phases[0].ranking is :ring
+  expect trace_of(named(stream(each(0, 100_000), phase))).suggest().phases[0].ranking is :ring
 }
 
 test "a hot spot that drifts over the new keys isn't newest first" {
   drifting = Phase { ..feed, ranking: :ring, drift: Drift { period: 5000, step: 500 } }
-  phase = trace_of(1000, drifting).suggest(1000).phases[0]
+  phase = trace_of(named(stream(1000, drifting))).suggest(1000).phases[0]
   expect phase.ranking is :ring and phase.drift is not none
 }
 
 test "reading each new key back once isn't newest first, if most reads ignore age" {
   phase = Phase { ..feed, ranking: :ring, skew: each(0.0, 1.0) }
-  var log = Trace<Int>()
-  for operation in Workload(Plan { initial_keys: 100_000, phases: [phase] }) {
-    log.record(operation.kind, operation.key)
-    if operation.kind is :insert { log.record(:read, operation.key) }
+  var log = Log()
+  for (kind, key) in stream(100_000, phase) {
+    log.push((kind, key))
+    if kind is :insert { log.push((:read, key)) }
   }
 
-  expect log.suggest().phases[0].ranking is :ring
+  expect trace_of(log).suggest().phases[0].ranking is :ring
 }
 
 test "one hot key that happens to be fairly new isn't newest first" {
@@ -178,6 +162,6 @@ test "reads among the latest few keys are newest first, but only if those are in
 test "chance in a short trace isn't newest first" {
   phase = Phase { operations: each(10, 100), mix: Mix { reads: 4, inserts: 1 }, skew: 0.0 }
   for seed in 0..100 {
-    expect trace_of(0, phase, seed).suggest().phases[0].ranking is :ring
+    expect trace_of(named(stream(0, phase, seed))).suggest().phases[0].ranking is :ring
   }
 }

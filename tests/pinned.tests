@@ -3,6 +3,7 @@
 // record new values if that's meant, and say so in README.md.
 import crc
 import workloads { Drift, Fallback, Mix, Phase, Plan, Repeat, Workload }
+import ./helpers { run }
 
 const reading = Phase { operations: 2000, mix: Mix { reads: 1 }, skew: 1.0 }
 
@@ -13,9 +14,7 @@ const everything = Phase {
   drift: Drift { period: 70, step: 11 },
 }
 
-fn text_of(take workload: Workload) -> Text {
-  (take workload).map(operation => "{operation.kind} {operation.key}").join(", ")
-}
+fn text_of(take workload: Workload) -> Text { run(edit workload) }
 
 fn fingerprint(plan: Plan, seed: Int = 42) -> Text {
   crc.crc32(0, text_of(Workload(plan, seed))).hex(8)

@@ -1,20 +1,14 @@
 // Checks streams whose keys are scattered.
-import lru
 import workloads {
-  Drift, InvalidPlan, Mix, Operation, Phase, Plan, Problem, Repeat, Scatter, Trace, Workload,
+  Drift, InvalidPlan, Mix, Operation, Phase, Plan, Problem, Repeat, Scatter, Workload,
 }
+import ./helpers { Log, hit_rate, log_of, run, trace_of }
 
 // This skew is so steep that only rank 1 is ever drawn.
 const reading = Phase { operations: 1, mix: Mix { reads: 1 }, skew: 100.0 }
 const newest = Phase { ..reading, ranking: :newest_first }
 const inserting = Phase { ..reading, mix: Mix { inserts: 1 } }
 const small = Scatter { stride: 37, range: 100 }
-
-fn run(edit workload: Workload) -> Text {
-  var lines = List<Text>()
-  while workload.next() is some(operation) { lines.push("{operation.kind} {operation.key}") }
-  lines.join(", ")
-}
 
 test "keys are loaded, named and looked up in their scattered form, and age goes by number" {
   expiring = Phase { ..reading, operations: 3, mix: Mix { deletes: 1 }, victims: :oldest_key }
@@ -62,31 +56,21 @@ test "a page cache hits less often on scattered keys" {
   plan = Plan { initial_keys: 1_000_000, phases: [phase] }
   scatter = Scatter { stride: 618_033, range: 1_000_000 }
   seed = each(0..3)
-  expect 20_800 <= page_hits(Plan { ..plan, scatter }, seed) <= 22_800
-  expect 55_500 <= page_hits(plan, seed) <= 57_500
+  expect 20.8 <= hit_rate_by_key_range(log_of(Plan { ..plan, scatter }, seed)) <= 22.8
+  expect 55.5 <= hit_rate_by_key_range(log_of(plan, seed)) <= 57.5
 }
 
-fn page_hits(plan: Plan, seed: Int) -> Int {
-  var cache = lru.Lru<Int, ()>.new(100, 100), hits = 0
-  for operation in Workload(plan, seed) {
-    page = operation.key / 100
-    if cache.get(page) is none { _ = cache.put(page, (), 1) } else { hits += 1 }
-  }
-
-  hits
+// The hit rate of a cache of 100 pages, where a page covers 100 possible keys, live or not.
+fn hit_rate_by_key_range(log: Log) -> F64 {
+  hit_rate(log.map(((kind, key)) => (kind, key / 100)), 100)
 }
 
 test "a scattered trace gets the same suggestion, with no scatter" {
   phase = Phase { operations: 5000, mix: Mix { reads: 9, inserts: 1 }, skew: 1.0 }
   plan = Plan { initial_keys: 1000, phases: [phase] }
-  suggestion = suggestion_for(Plan { ..plan, scatter: Scatter { stride: 6181, range: 10_000 } })
-  expect suggestion.scatter is none and suggestion == suggestion_for(plan)
-}
-
-fn suggestion_for(plan: Plan) -> Plan {
-  var log = Trace<Int>()
-  for operation in Workload(plan) { log.record(operation.kind, operation.key) }
-  log.suggest()
+  scatter = Scatter { stride: 6181, range: 10_000 }
+  suggestion = trace_of(log_of(Plan { ..plan, scatter })).suggest()
+  expect suggestion.scatter is none and suggestion == trace_of(log_of(plan)).suggest()
 }
 
 test "keys are exact when a number times the stride is far beyond an Int" {

@@ -1,6 +1,6 @@
 // Checks README.md's recipe for a stride, by how well it hides the hot keys from a page cache.
-import lru
 import workloads { Mix, Phase, Plan, Scatter, Workload }
+import ./helpers { hit_rate, log_of }
 
 // These two functions are copied from README.md.
 fn stride_for(range: Int) -> Int {
@@ -20,22 +20,18 @@ fn spreads_well(stride: Int, range: Int) -> Bool {
   dividend == 1
 }
 
-// How many of the reads hit in a cache of a tenth of the pages. The store holds its keys in rising
-// order, 100 to a page.
-fn page_hits(initial_keys: Size, reads: Size, range: Int) -> Int {
+// The hit rate of a cache of a tenth of the pages, in a store that holds its keys in rising order
+// and fills each page with 100 of them.
+fn hit_rate_by_full_page(initial_keys: Size, reads: Size, range: Int) -> F64 {
   phase = Phase { operations: reads, mix: Mix { reads: 1 }, skew: 0.99 }
   scatter = Scatter { stride: stride_for(range), range }
-  workload = Workload(Plan { initial_keys, phases: [phase], scatter })
+  plan = Plan { initial_keys, phases: [phase], scatter }
+  workload = Workload(plan)
   var store = List.filled_by(initial_keys, number => workload.key_of(number))
   store.sort_by_int(key => key)
 
-  var cache = lru.Lru<Int, ()>.new(initial_keys / 1000, initial_keys / 1000), hits = 0
-  for operation in take workload {
-    page = store.partition_point(key => key < operation.key) / 100
-    if cache.get(page) is none { _ = cache.put(page, (), 1) } else { hits += 1 }
-  }
-
-  hits
+  pages = log_of(plan).map(((kind, key)) => (kind, store.partition_point(held => held < key) / 100))
+  hit_rate(pages, initial_keys / 1000)
 }
 
 const readme: [u8] = embed "../README.md"
@@ -43,11 +39,11 @@ const readme: [u8] = embed "../README.md"
 test "the recipe scatters a million keys in the usual ranges, with the README's strides" {
   range = each(1_000_000, 1 << 20, 1_000_000_000, 1 << 32, 1 << 53)
   expect readme.contains("| {stride_for(range).with_commas()} |")
-  expect page_hits(1_000_000, 100_000, range) <= 46_000
+  expect hit_rate_by_full_page(1_000_000, 100_000, range) <= 46.0
 }
 
 // The first stride with no common factor isn't enough here. It gives 64% hits.
-expect page_hits(1_000_000, 100_000, 1_390_073) <= 46_000
+expect hit_rate_by_full_page(1_000_000, 100_000, 1_390_073) <= 46.0
 
 type Range = Int where 1 <= it <= 1 << 53
 
