@@ -7,6 +7,18 @@ const reading = Phase { operations: 100_000, mix: Mix { reads: 1 }, skew: 0.0 }
 
 fn reads(keys: Size, skew: F64) -> Log { stream(keys, Phase { ..reading, skew }) }
 
+// Adds some operations after the log's first one, and after every `one_in` from there. `extra` is
+// given the position that they follow.
+fn with_every(steady: Log, one_in: Int, extra: fn(Int) -> Log) -> Log {
+  var log = Log()
+  for at, entry in steady {
+    log.push(entry)
+    if at % one_in == 0 { log.append(extra(at)) }
+  }
+
+  log
+}
+
 // The most points that a plan's hit rate is from the log's, at any of these sizes of cache.
 fn imitation_error(plan: Plan, log: Log, sizes: [Size]) -> F64 {
   imitation = log_of(plan, seed: 1)
@@ -92,15 +104,9 @@ test "far repeats cost an imitation no more than their own share of the hits" (
 
 // Keys that are read once.
 
-// Adds a visit to a new key after the first operation, and after every `one_in` from there.
+// Adds visits that each name a new key.
 fn with_strays(steady: Log, one_in: Int, visit: [Kind] = [:read]) -> Log {
-  var log = Log()
-  for at, entry in steady {
-    log.push(entry)
-    if at % one_in == 0 { log.extend(visit.map(kind => (kind, -1 - at))) }
-  }
-
-  log
+  with_every(steady, one_in, at => visit.map(kind => (kind, -1 - at)))
 }
 
 test "keys that are read once don't inflate a store of 1,000" {
@@ -158,16 +164,9 @@ test "each of three pages that are read over and over is in the suggestion" {
   expect log.suggest().initial_keys == 3 and log.repeats_within(2) == 4 * rounds - 2
 }
 
-// Goes around this many other keys, with a poll after the first operation and after every `one_in`
-// from there.
+// Adds polls that go around this many other keys.
 fn with_polls(steady: Log, keys: Size, one_in: Int, kind: Kind = :read) -> Log {
-  var log = Log()
-  for at, entry in steady {
-    log.push(entry)
-    if at % one_in == 0 { log.push((kind, 1_000_000 + at / one_in % keys)) }
-  }
-
-  log
+  with_every(steady, one_in, at => [(kind, 1_000_000 + at / one_in % keys)])
 }
 
 test "1,000 keys that are polled as often as the store is read are imitated too" {

@@ -149,9 +149,9 @@ test "a scan that loops is all repeats at its own length" {
 }
 
 // Short random traces seldom have enough repeats or drift to reach the code that estimates them.
-test "a trace of bursts suggests a plan that runs" (bursts: [(Kind, u8, u8); 8]) {
+test "a trace of short loops suggests a plan that runs" (loops: [(Kind, u8, u8); 8]) {
   var log = Trace<Int>()
-  for (kind, first_key, length) in bursts {
+  for (kind, first_key, length) in loops {
     width = 1 + Int(first_key) % 5
     for step in 0..Int(length) { log.record(kind, Int(first_key) + step % width) }
   }
@@ -206,17 +206,17 @@ test "misses at its end don't hide the keys that a trace never touched" {
 type LoopLength = Int where 40 <= it <= 200
 
 // A few keys that are seen once may stand for some more, but for no more in a longer loop.
-test "a loop has its own keys, whatever stray operations join it and wherever it stops" (
+test "a loop has its own keys, whatever other operations join it and wherever it stops" (
   length: LoopLength,
   extra_steps: u8,
-  strays: [(Kind, u8)?; 2],
+  others: [(Kind, u8)?; 2],
 ) {
   steps = 3 * length / 2 + 4 * Int(extra_steps)
   var log = Trace<Int>()
   for step in 0..steps {
     log.record(:read, step % length)
-    for index, stray in strays {
-      (kind, place) = stray else continue
+    for index, other in others {
+      (kind, place) = other else continue
       if step == (steps - 1) * Int(place) / 255 { log.record(kind, -1 - index) }
     }
   }

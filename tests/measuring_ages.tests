@@ -78,7 +78,7 @@ test "a feed mostly reads inserted keys, and its imitation has the same hit rate
   }
 }
 
-test "the same plan on the ring gets the suggestion that it did before keys had ages" {
+test "a feed's mix on the ring is suggested as a ring, with no setting of age" {
   log = trace_of(named(stream(100_000, Phase { ..long_feed, ranking: :ring })))
   phase = Phase { operations: 200_000, mix: log.counts, skew: 0.99 }
   expect log.suggest(100_000) == Plan { initial_keys: 100_000, phases: [phase] }
