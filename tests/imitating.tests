@@ -202,6 +202,19 @@ test "polled keys don't let strays inflate a store" {
   expect trace_of(log).suggest().initial_keys == keys + polled
 }
 
+test "a skewed store with both polls and strays gets exactly this suggestion" {
+  trace = trace_of(with_every(reads(3000, 0.99), 4, at => {
+    poll = (Kind.read, 1_000_000 + at / 4 % 1000)
+    if at % 100 == 0 { [poll, (:read, -1 - at)] } else { [poll] }
+  }))
+
+  mix = Mix { reads: 126_000 }
+  repeat = Repeat { chance: 0.2, nearest: 5022, farthest: 5040 }
+  phase = Phase { operations: 126_000, mix, skew: 1.0, repeat, drift: none }
+  expect trace.counts == mix and trace.distinct_keys() == 4988
+  expect trace.suggest() == Plan { initial_keys: 4103, phases: [phase] }
+}
+
 test "keys that get one brief visit don't inflate a store of 1,000" {
   (reads_each, updates_each, rate) = each((1, 0, 94.7), (1, 1, 94.8), (10, 0, 95.2))
   visit = List.filled(reads_each, Kind.read) + List.filled(updates_each, Kind.update)
@@ -299,6 +312,13 @@ test "a real drift is found with a burst or without" {
   log = with_burst(stream(100_000, drifting), 50_000, each(0, 700))
   drift = trace_of(log).suggest(100_000).phases[0].drift
   expect drift is some(found) and 6000 <= found.period <= 10_800
+}
+
+test "a burst gives a feed no repeats, and leaves its ranking and skew alone" {
+  feed = Phase { ..reading, mix: Mix { reads: 95, inserts: 5 }, skew: 0.7, ranking: :newest_first }
+  log = with_burst(stream(10_000, feed), 50_000, each(0, 1500))
+  phase = trace_of(log).suggest(10_000).phases[0]
+  expect phase.ranking is :newest_first and phase.skew == 0.7 and phase.repeat is none
 }
 
 type Retries = Int where 100 <= it <= 1500

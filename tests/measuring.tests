@@ -41,6 +41,53 @@ test "a trace's counts agree with a search of its operations" (events: List<(Kin
   }
 }
 
+test "an empty trace suggests an empty phase, and only the keys that it's given" {
+  phases = [Phase { operations: 0, mix: Mix {}, skew: 0.0 }]
+  expect Trace<Int>().suggest() == Plan { initial_keys: 0, phases }
+  expect Trace<Int>().suggest(5) == Plan { initial_keys: 5, phases }
+}
+
+test "a trace of misses has no keys" {
+  log = trace_of([(Kind.read_miss, 1), (:read_miss, 2), (:delete_miss, 3)])
+  phase = Phase { operations: 3, mix: Mix { read_misses: 2, delete_misses: 1 }, skew: 0.0 }
+  expect log.distinct_keys() == 0 and log.suggest() == Plan { initial_keys: 0, phases: [phase] }
+}
+
+test "a key that's inserted twice is one key, and not an initial one" {
+  log = trace_of([(Kind.insert, 7), (:insert, 7), (:read, 7)])
+  expect log.counts == Mix { inserts: 2, reads: 1 } and log.distinct_keys() == 1
+  expect log.repeats_within(1) == 1 and log.repeats_within(9) == 1
+  expect log.suggest().initial_keys == 0
+}
+
+test "a trace with every kind of operation, repeats and drift gets exactly these suggestions" {
+  phase = Phase {
+    operations: 100_000,
+    mix: Mix { reads: 70, updates: 15, inserts: 5, deletes: 5, read_misses: 4, delete_misses: 1 },
+    skew: 0.99,
+    repeat: Repeat { chance: 0.3, farthest: 50 },
+    drift: Drift { period: 10_000, step: 2000 },
+  }
+
+  log = trace_of(stream(100_000, phase))
+  expect Kind.all.map(kind => log.counts.get(kind)) == [70_236, 14_923, 4845, 4976, 3996, 1024]
+  expect log.distinct_keys() == 32_123
+
+  (given_keys, initial_keys, skew, step) =
+    each((some(100_000), 100_000, 0.99, 316), (none, 53_036, 0.97, 230))
+  suggested = Phase {
+    operations: 100_000,
+    mix: log.counts,
+    skew,
+    repeat: Repeat { chance: 0.29, nearest: 1, farthest: 50 },
+    drift: Drift { period: 10_270, step },
+    victims: :any_key,
+    ranking: :ring,
+  }
+
+  expect log.suggest(given_keys) == Plan { initial_keys, phases: [suggested] }
+}
+
 test "the skew is recovered when the number of keys is known" {
   skew = each(0.5, 0.8, 1.0, 1.5)
   keys = each(1000, 1_000_000)

@@ -246,6 +246,11 @@ test "misses name both deleted keys and keys that never existed" {
   expect 450 < stream[500..].count(operation => operation.key < 1000) < 550
 }
 
+test "every miss names key 0 if the store has never held a key" {
+  missing = Phase { operations: 100, mix: Mix { read_misses: 1, delete_misses: 1 }, skew: 0.0 }
+  expect Workload(Plan { phases: [missing] }).map(operation => operation.key) == List.filled(100, 0)
+}
+
 test "the seed decides the stream, and a copy carries on from the same place" {
   phase = Phase { operations: 100, mix: Mix { reads: 2, inserts: 1, deletes: 1 }, skew: 0.9 }
   plan = Plan { initial_keys: 50, phases: [phase] }

@@ -92,6 +92,12 @@ test "drift is on time, wraps around, and lasts into the next phase" {
   expect keys == [0, 0, 4, 4, 8, 8, 2, 2, 2, 2, 2, 2]
 }
 
+test "each phase counts its drift's period afresh" {
+  (period, keys) = each((2, [0, 0, 3, 3, 3, 6]), (4, [0, 0, 0, 0, 0, 0]))
+  drifting = Phase { ..hottest_only, operations: 3, drift: Drift { period, step: 3 } }
+  expect keys_of(Plan { initial_keys: 10, phases: [drifting, drifting] }) == keys
+}
+
 test "hot keys stay hot while other keys come and go" {
   churning = Phase { ..reading, mix: Mix { reads: 8, inserts: 1, deletes: 2 } }
   keys = keys_of(Plan { initial_keys: 1_000_000, phases: [churning] })
