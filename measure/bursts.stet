@@ -52,7 +52,7 @@ fn cut_into_stretches(touches: [Touch?]) -> List<Stretch> {
 
   var stretches = List<Stretch>(), keys = List<Size>(), start = 0
   for at, entry in touches {
-    if entry is some(touch) and touch.is_access() { keys.push(touch.key) }
+    if touch.access_in(entry) is some(access) { keys.push(access.key) }
     if keys.size == stretch_accesses or at == touches.size - 1 {
       stretches.push(Stretch { start, end: at + 1, peak: most_of_one_key(keys) })
       keys.clear()

@@ -88,7 +88,7 @@ pub fn suggest(touches: [Touch?], shares: [F64], in_burst: [Bool]) -> Repeat? {
   var by_distance = List.filled(touches.size, 0.0), accesses = 0.0
   for at, entry in touches {
     if in_burst[at] { continue }
-    some(Touch { kind: :read | :update, distance, .. }) = entry else continue
+    Touch { distance, .. } = touch.access_in(entry) else continue
     accesses += 1.0
     if distance is some(steps) { by_distance[steps] += 1.0 - shares[at] }
   }
@@ -161,7 +161,7 @@ fn find_candidates(
     invariant accesses.size >= bands
     invariant every candidate in candidates { candidate.at < at and candidate.cell < accesses.size }
 
-    some(Touch { kind: :read | :update, key, distance }) = entry else continue
+    Touch { key, distance, .. } = touch.access_in(entry) else continue
     cell = if standings.get(at)?.rank is some(rank) {
       band_of(rank)
     } else {

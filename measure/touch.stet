@@ -10,23 +10,23 @@ pub data Touch {
 // Reads and updates are accesses. Only they say anything about a key's popularity.
 pub fn Touch.is_access(self) -> Bool { @kind is :read | :update }
 
+// Returns none unless the operation is an access.
+pub fn access_in(entry: Touch?) -> Touch? {
+  if entry is some(touch) and touch.is_access() { touch } else { none }
+}
+
 pub fn repeats_within(touches: [Touch?], farthest: Int) -> Int {
-  touches.count(
-    entry => entry is some(touch)
-      and touch.is_access()
-      and touch.distance is some(distance)
-      and distance <= farthest
-  )
+  touches.count(entry => access_in(entry)?.distance is some(distance) and distance <= farthest)
 }
 
 // 1 for each access, and 0 for any other operation.
 pub fn access_weights(touches: [Touch?]) -> List<F64> {
-  touches.map(entry => if entry?.is_access() == true { 1.0 } else { 0.0 })
+  touches.map(entry => if access_in(entry) is none { 0.0 } else { 1.0 })
 }
 
 // The key of each access, in order.
 pub fn accessed_keys(touches: [Touch?]) -> List<Size> {
-  touches.filter_map(entry => if entry?.is_access() == true { entry?.key } else { none })
+  touches.filter_map(entry => access_in(entry)?.key)
 }
 
 // Whether two of these accesses name the key, and are over a tenth of them apart.

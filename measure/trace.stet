@@ -196,12 +196,12 @@ fn Trace.discoveries(self) -> List<Bool> {
 
   var discoveries = List<Bool>(), keys_seen = 0
   for entry in @touches {
-    Touch { key, kind, .. } = entry else continue
-    if kind is :read | :update {
-      discoveries.push(key == keys_seen and @keys.value_at(key).is_initial)
+    touch = entry else continue
+    if touch.is_access() {
+      discoveries.push(touch.key == keys_seen and @keys.value_at(touch.key).is_initial)
     }
 
-    keys_seen = max(keys_seen, key + 1)
+    keys_seen = max(keys_seen, touch.key + 1)
   }
 
   discoveries
