@@ -1,7 +1,8 @@
 // Finds a trace's bursts, such as a client's retries of one key.
 //
 // Drift and skew are both measured by pairs of accesses that name the same key. A burst's pairs
-// grow with the square of its length, so a short one can outweigh all the rest of the trace.
+// grow with the square of its length, so a short one can outweigh all the rest of the trace. An
+// estimate leaves bursts out by giving their operations a weight of 0.
 import ./touch { Touch }
 
 const stretch_accesses = 1000
@@ -13,10 +14,13 @@ const noise_accesses = 15
 // The operations from start up to end. The peak is the most accesses that any one key has there.
 type Stretch { start: Size, end: Size, peak: Size }
 
-// Returns whether each operation is in a stretch that holds a burst.
-pub fn find(touches: [Touch?]) -> List<Bool> {
+// The stretches of a trace that hold a burst.
+pub type Bursts { pub readonly operations: Size, stretches: List<Stretch> }
+  claim every stretch in @stretches { stretch.end <= @operations }
+
+pub fn Bursts.new(touches: [Touch?]) -> Bursts {
   claim never panics
-  claim result.size == touches.size
+  claim result.operations == touches.size
 
   stretches = cut_into_stretches(touches)
 
@@ -24,23 +28,22 @@ pub fn find(touches: [Touch?]) -> List<Bool> {
   peaks = stretches.map(stretch => stretch.peak).sorted()
   usual_peak = peaks.get(3 * peaks.size / 4) else 0
 
-  var in_burst = List.filled(touches.size, false)
-  for Stretch { start, end, peak } in stretches {
-    if peak <= least_excess * usual_peak + noise_accesses { continue }
-    for at in start..end { in_burst[at] = true }
+  Bursts {
+    operations: touches.size,
+    stretches: stretches.filter(
+      stretch => stretch.peak > least_excess * usual_peak + noise_accesses
+    ),
   }
-
-  in_burst
 }
 
-// Takes a weight for each operation, and sets those in bursts to 0.
-pub fn leave_out(take weights: List<F64>, in_burst: [Bool]) -> List<F64> {
-  proved require in_burst.size == weights.size
+// Takes a weight for each of the trace's operations, and sets those in bursts to 0.
+pub fn Bursts.leave_out(self, take weights: List<F64>) -> List<F64> {
+  proved require weights.size == @operations
   claim never panics
-  claim result.size == in_burst.size
+  claim result.size == @operations
 
-  for at, edit weight in weights {
-    if in_burst[at] { weight = 0.0 }
+  for Stretch { start, end, .. } in @stretches {
+    for at in start..end { weights[at] = 0.0 }
   }
 
   weights

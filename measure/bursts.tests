@@ -10,6 +10,10 @@ fn touches_with(peaks: [Int; 10]) -> List<Touch?> {
   touches
 }
 
+fn operations_left_out(touches: [Touch?]) -> Int {
+  Bursts(touches).leave_out(List.filled(touches.size, 1.0)).count(weight => weight == 0.0)
+}
+
 test "a burst has over twice the usual peak and 15 more, in under a quarter of the stretches" {
   (peaks, in_bursts) = each(
     ([20, 20, 20, 55, 20, 20, 20, 20, 20, 20], 0),
@@ -18,12 +22,12 @@ test "a burst has over twice the usual peak and 15 more, in under a quarter of t
     ([900, 20, 20, 900, 20, 20, 20, 20, 20, 900], 0),
   )
 
-  expect find(touches_with(peaks)).count(in_burst => in_burst) == in_bursts
+  expect operations_left_out(touches_with(peaks)) == in_bursts
 }
 
 test "a long load of keys doesn't make the reads after it a burst" {
   load = List<Touch?>.filled_by(50_000, key => Touch { key, distance: none, kind: :insert })
-  expect not find(load + touches_with([500; 10])).has(true)
+  expect operations_left_out(load + touches_with([500; 10])) == 0
 }
 
-expect find([]).is_empty()
+expect Bursts([]).leave_out([]).is_empty()

@@ -5,7 +5,7 @@
 // a period, matches have halved at half a period.
 //
 // Repeats give short lags extra matches too, so there are two ways to be sure of drift.
-import ./bursts
+import ./bursts { Bursts }
 import ./touch { Touch }
 
 // Each band of lags is compared with the one that's this many doublings shorter.
@@ -16,14 +16,29 @@ const noise_matches = 100.0
 
 // Returns none if the hot keys don't change. `draw_shares` has each operation's chance of being a
 // draw, supposing that there's no drift. Bursts are left out, since their matches also die away.
-pub fn period(touches: [Touch?], draw_shares: [F64], in_burst: [Bool], keys: Size) -> Size? {
-  proved require in_burst.size == touches.size
+pub fn period(touches: [Touch?], draw_shares: [F64], bursts: Bursts, keys: Size) -> Size? {
+  proved require bursts.operations == touches.size
   proved require draw_shares.size == touches.size and touch.has_keys_below(touches, keys)
   claim never panics
   claim if result is some(length) { length >= 4 }
 
-  length = strong_period(touches, in_burst, keys)
-    else try weak_period(touches, draw_shares, in_burst, keys)
+  access_weights = touch.access_weights(touches)
+  accesses = access_weights.sum()
+  draws = draw_shares.sum()
+  strong = find_period(
+    touches,
+    bursts.leave_out(access_weights),
+    keys,
+    lag => allowance_among_accesses(accesses, repeats: F64(touch.repeats_within(touches, lag))),
+  )
+
+  // Strong drift is taken out along with the repeats, so the draws only show the weaker kind.
+  length = strong else try find_period(
+    touches,
+    bursts.leave_out(draw_shares),
+    keys,
+    _ => allowance_among_draws(accesses, draws),
+  )
 
   // The trace's ends cut off matches just as moves do, so a steady trace looks like one period.
   if is_clearly_shorter(length, F64(touches.size)) { length } else { none }
@@ -32,29 +47,18 @@ pub fn period(touches: [Touch?], draw_shares: [F64], in_burst: [Bool], keys: Siz
 // Allows for the error in an estimated period.
 pub fn is_clearly_shorter(estimate: Size, length: F64) -> Bool { F64(estimate) < 0.75 * length }
 
-// Finds drift that's too strong for repeats to explain. If a share p of accesses are repeats, they
-// give each access only p / (1 - p) extra matches, and this asks for more than twice that.
-fn strong_period(touches: [Touch?], in_burst: [Bool], keys: Size) -> Size? {
-  proved require in_burst.size == touches.size and touch.has_keys_below(touches, keys)
-
-  weights = touch.access_weights(touches)
-  accesses = weights.sum()
-  find_period(touches, bursts.leave_out(weights, in_burst), keys, lag => {
-    share = F64(touch.repeats_within(touches, lag)) / accesses
-    accesses * (1.0 + 2.0 * share / (1.0 - share))
-  })
+// It takes more extra matches than this among all the accesses to be sure of drift. If a share p of
+// them are repeats, they give each access only p / (1 - p), and this asks for more than twice that.
+fn allowance_among_accesses(accesses: F64, repeats: F64) -> F64 {
+  share = repeats / accesses
+  accesses * (1.0 + 2.0 * share / (1.0 - share))
 }
 
-// Finds weaker drift, in what's left when repeats are taken out. A hot key's repeats can't be told
-// from its draws, and leave each draw with up to p extra matches, so this asks for a little more.
-// It can miss strong drift, which is taken out along with the repeats.
-fn weak_period(touches: [Touch?], draw_shares: [F64], in_burst: [Bool], keys: Size) -> Size? {
-  proved require in_burst.size == touches.size
-  proved require draw_shares.size == touches.size and touch.has_keys_below(touches, keys)
-
-  draws = draw_shares.sum()
-  share = 1.0 - draws / touch.access_weights(touches).sum()
-  find_period(touches, bursts.leave_out(draw_shares, in_burst), keys, _ => draws * (share + 0.1))
+// It takes fewer in what's left when repeats are taken out. A hot key's repeats can't be told from
+// its draws, and leave each draw with up to p extra matches, so this asks for a little more.
+fn allowance_among_draws(accesses: F64, draws: F64) -> F64 {
+  share = 1.0 - draws / accesses
+  draws * (share + 0.1)
 }
 
 // `allowance` gives the extra matches up to a lag that might not be due to drift.

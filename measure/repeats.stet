@@ -8,6 +8,7 @@
 // Under newest first, a key's draw rate falls as it ages, so it's the rank that has a rate.
 import ../plan { Repeat }
 import ./age { Standing }
+import ./bursts { Bursts }
 import ./touch { Touch }
 
 const rounds = 30
@@ -77,23 +78,22 @@ pub fn draw_shares(touches: [Touch?], stretch: Size, standings: [Standing] = [])
 
 // Describes the repeats that draw_shares found outside bursts, or returns none if there are too
 // few.
-pub fn suggest(touches: [Touch?], shares: [F64], in_burst: [Bool]) -> Repeat? {
-  proved require in_burst.size == touches.size
+pub fn suggest(touches: [Touch?], shares: [F64], bursts: Bursts) -> Repeat? {
+  proved require bursts.operations == touches.size
   proved require shares.size == touches.size and touch.has_distances_inside(touches)
   claim never panics
   claim if result is some(repeat) {
     0.0 <= repeat.chance <= 1.0 and 1 <= repeat.nearest <= repeat.farthest
   }
 
-  var by_distance = List.filled(touches.size, 0.0), accesses = 0.0
+  accesses = bursts.leave_out(touch.access_weights(touches))
+  draws = bursts.leave_out(shares)
+  var by_distance = List.filled(touches.size, 0.0)
   for at, entry in touches {
-    if in_burst[at] { continue }
-    Touch { distance, .. } = touch.access_in(entry) else continue
-    accesses += 1.0
-    if distance is some(steps) { by_distance[steps] += 1.0 - shares[at] }
+    if entry?.distance is some(steps) { by_distance[steps] += accesses[at] - draws[at] }
   }
 
-  chance = by_distance.sum() / accesses
+  chance = by_distance.sum() / accesses.sum()
   if not (chance > noise) { return none }  // With no accesses, it's NaN.
 
   (nearest, farthest) = range_for(by_distance)

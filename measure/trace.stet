@@ -2,7 +2,7 @@
 import ../mix { Kind, Mix }
 import ../plan { Drift, Phase, Plan }
 import ./age { Standing }
-import ./bursts
+import ./bursts { Bursts }
 import ./drift
 import ./newest
 import ./popularity
@@ -106,7 +106,7 @@ fn Trace.newest_first_plan(self, initial_keys: Size?, standings: [Standing]) -> 
     operations: @touches.size,
     mix: @counts,
     skew: try newest.clear_skew(standings, shares, draws, @keys_midway(keys)),
-    repeat: repeats.suggest(@touches, shares, bursts.find(@touches)),
+    repeat: repeats.suggest(@touches, shares, Bursts(@touches)),
     ranking: :newest_first,
   }
 
@@ -118,8 +118,8 @@ fn Trace.ring_plan(self, initial_keys: Size?) -> Plan {
   // ones taken out.
   var steady_stretch = max(@touches.size, 1)
   var shares = repeats.draw_shares(@touches, steady_stretch)
-  in_burst = bursts.find(@touches)
-  period = drift.period(@touches, shares, in_burst, @keys.size)
+  bursts = Bursts(@touches)
+  period = drift.period(@touches, shares, bursts, @keys.size)
   if period is some(length) {
     steady_stretch = length / 4  // Most such stretches fall between two moves.
     shares = repeats.draw_shares(@touches, steady_stretch)
@@ -127,14 +127,14 @@ fn Trace.ring_plan(self, initial_keys: Size?) -> Plan {
 
   keys = initial_keys else @estimate_initial_keys(shares)
   keys_midway = @keys_midway(keys)
-  calm_shares = bursts.leave_out(shares, in_burst)
+  calm_shares = bursts.leave_out(shares)
   collision = popularity.typical_collision_chance(@touches, calm_shares, steady_stretch)
   skew = if collision is some(chance) { popularity.skew_for(chance, keys_midway) } else { 0.0 }
   phase = Phase {
     operations: @touches.size,
     mix: @counts,
     skew,
-    repeat: repeats.suggest(@touches, shares, in_burst),
+    repeat: repeats.suggest(@touches, shares, bursts),
     drift: if period is some(length) { @drift_for(length, keys_midway) } else { none },
   }
 
