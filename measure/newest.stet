@@ -3,8 +3,8 @@
 // The skew is fitted to the draws of dated keys, since only their ranks are known. So it doesn't
 // depend on how many other keys the store is thought to hold.
 import ./age { Standing }
+import ./bands { band_of }
 import ./popularity { steepest_skew, total_weight }
-import ./repeats
 
 const least_skew = 0.25
 
@@ -53,11 +53,11 @@ pub fn clear_skew(
 }
 
 fn group_draws(standings: [Standing], shares: [F64]) -> List<Group> {
-  var groups = List.filled(repeats.bands, Group {})
+  var groups = List.filled(bands.count, Group {})
   for at, Standing { dated_keys, rank } in standings {
     if dated_keys == 0 { continue }
     share = shares[at]
-    edit group = groups[repeats.band_of(dated_keys)]
+    edit group = groups[band_of(dated_keys)]
     group.draws += share
     group.sum_of_dated_keys += share * F64(dated_keys)
     known_rank = rank else continue

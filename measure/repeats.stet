@@ -8,19 +8,14 @@
 // Under newest first, a key's draw rate falls as it ages, so it's the rank that has a rate.
 import ../plan { Repeat }
 import ./age { Standing }
+import ./bands { Band, band_of, steps_by_band }
 import ./bursts { Bursts }
 import ./touch { Touch }
 
 const rounds = 30
 
-// Distances are grouped into bands that each have one repeat rate. Each doubling has four, which
-// start at 1 and at these multiples of its first distance.
-const band_starts = [0.25, 0.5, 0.75].map(power => power.exp2())
-pub const bands = 4 * 64
-
-pub type Band = Int where 0 <= it < bands
-
-// A band has repeats only if it has this many accesses, and this many times what draws explain.
+// Each band of distances has one repeat rate. It has repeats only if it has this many accesses, and
+// this many times what draws explain.
 const least_accesses = 10
 const least_excess = 2.0
 
@@ -60,7 +55,7 @@ pub fn draw_shares(touches: [Touch?], stretch: Size, standings: [Standing] = [])
   var rates = first_repeat_rates(candidates, accesses, waits, durations), draws = accesses
   var shares = touch.access_weights(touches)
   for _ in 0..rounds {
-    var repeats = List.filled(bands, 0.0), next_draws = copy accesses
+    var repeats = List.filled(bands.count, 0.0), next_draws = copy accesses
     for Candidate { at, cell, band } in candidates {
       if rates[band] == 0.0 { continue }
       repeat_share = rates[band] / (rates[band] + draws[cell] / durations.of_cell(cell))
@@ -69,7 +64,7 @@ pub fn draw_shares(touches: [Touch?], stretch: Size, standings: [Standing] = [])
       next_draws[cell] -= repeat_share
     }
 
-    rates = List.filled_by(bands, band => repeats[band] / waits[band])
+    rates = List.filled_by(bands.count, band => repeats[band] / waits[band])
     draws = next_draws
   }
 
@@ -151,14 +146,14 @@ fn find_candidates(
   }
 
   var candidates = List<Candidate>(), accesses = Map<(Int, Int), F64>()
-  for band in 0..bands {
+  for band in 0..bands.count {
     invariant accesses.size == band and every cell, _ in accesses { cell.1 < band }
 
     accesses[(-1, band)] = 0.0  // No key is -1, so this keeps the cell for a band of ranks.
   }
 
   for at, entry in touches {
-    invariant accesses.size >= bands
+    invariant accesses.size >= bands.count
     invariant every candidate in candidates { candidate.at < at and candidate.cell < accesses.size }
 
     Touch { key, distance, .. } = touch.access_in(entry) else continue
@@ -181,7 +176,7 @@ fn find_candidates(
 fn waits_by_band(touches: [Touch?], counts_deleted: Bool) -> List<F64> {
   proved require touch.has_distances_inside(touches)
   claim never panics
-  claim result.size == bands
+  claim result.size == bands.count
 
   // Each touch starts a wait, which lasts to the end of the trace unless a later touch ends it.
   var by_length = List.filled(touches.size + 1, 0)
@@ -213,20 +208,6 @@ fn rank_times(standings: [Standing]) -> List<F64> {
   steps_by_band(by_keys)
 }
 
-// Given how many runs go from 1 up to each length, counts their steps in each band.
-fn steps_by_band(by_length: [Int]) -> List<F64> {
-  claim never panics
-  claim result.size == bands
-
-  var steps = List.filled(bands, 0.0), at_least_as_long = 0.0
-  for length in reverse 1..by_length.size {
-    at_least_as_long += F64(by_length[length])
-    steps[band_of(length)] += at_least_as_long
-  }
-
-  steps
-}
-
 // A band starts with all its accesses as repeats, unless draws alone could explain them. Then its
 // rate is 0, and stays so.
 fn first_repeat_rates(
@@ -235,10 +216,10 @@ fn first_repeat_rates(
   waits: [F64],
   durations: Durations,
 ) -> List<F64> {
-  proved require waits.size == bands
+  proved require waits.size == bands.count
     and every candidate in candidates { candidate.cell < accesses.size }
   claim never panics
-  claim result.size == bands
+  claim result.size == bands.count
 
   var counts = List.filled(waits.size, 0), expected_waits = List.filled(waits.size, 0.0)
   for Candidate { cell, band, .. } in candidates {
@@ -251,12 +232,4 @@ fn first_repeat_rates(
       counts[band] >= least_accesses and expected_waits[band] > least_excess * waits[band]
     if has_repeats { F64(counts[band]) / waits[band] } else { 0.0 }
   })
-}
-
-pub fn band_of(distance: Size) -> Band {
-  require distance >= 1
-
-  doublings = u64(distance).bit_width() - 1
-  multiple = F64(distance) / F64(u64(1) << doublings)
-  4 * doublings + band_starts.count(start => start <= multiple)
 }

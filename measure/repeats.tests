@@ -1,11 +1,3 @@
-test "each doubling of the distance has four bands" {
-  for distance in 1..20_000 {
-    expect band_of(distance) == (4.0 * F64(distance).log2()).to_int()
-  }
-
-  expect band_of(1 << 56) == 4 * 56
-}
-
 // The proofs don't follow these floats, and a NaN among them would only show as "no repeats".
 test "every share of a trace of loops is a probability" (loops: [(u8, u8); 6], stretch: u8) {
   var touches = List<Touch?>(), last_touched = Map<Int, Int>()
