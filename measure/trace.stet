@@ -3,6 +3,7 @@ import ../mix { Kind, Mix }
 import ../plan { Drift, Phase, Plan }
 import ./age { Standing }
 import ./bursts { Bursts }
+import ./draws
 import ./drift
 import ./newest
 import ./popularity
@@ -99,13 +100,13 @@ fn Trace.newest_first_plan(self, initial_keys: Size?, standings: [Standing]) -> 
 
   if standings.is_empty() { return none }
 
-  shares = repeats.draw_shares(@touches, @touches.size, standings)
+  shares = draws.draw_shares(@touches, @touches.size, standings)
   keys = initial_keys else @estimate_initial_keys(shares)
-  draws = popularity.draws_by_key(@touches, shares, @keys.size)
+  key_draws = popularity.draws_by_key(@touches, shares, @keys.size)
   phase = Phase {
     operations: @touches.size,
     mix: @counts,
-    skew: try newest.clear_skew(standings, shares, draws, @keys_midway(keys)),
+    skew: try newest.clear_skew(standings, shares, key_draws, @keys_midway(keys)),
     repeat: repeats.suggest(@touches, shares, Bursts(@touches)),
     ranking: :newest_first,
   }
@@ -117,12 +118,12 @@ fn Trace.ring_plan(self, initial_keys: Size?) -> Plan {
   // Drift, repeats and skew all make keys come back sooner, so each is measured with the earlier
   // ones taken out.
   var steady_stretch = max(@touches.size, 1)
-  var shares = repeats.draw_shares(@touches, steady_stretch)
+  var shares = draws.draw_shares(@touches, steady_stretch)
   bursts = Bursts(@touches)
   period = drift.period(@touches, shares, bursts, @keys.size)
   if period is some(length) {
     steady_stretch = length / 4  // Most such stretches fall between two moves.
-    shares = repeats.draw_shares(@touches, steady_stretch)
+    shares = draws.draw_shares(@touches, steady_stretch)
   }
 
   keys = initial_keys else @estimate_initial_keys(shares)
