@@ -65,7 +65,7 @@ pub fn standings(touches: [Touch?], keys: Size) -> List<Standing> {
 }
 
 pub fn victims(touches: [Touch?], standings: [Standing]) -> Victims {
-  proved require standings.size <= touches.size
+  proved require standings.size == touches.size
   claim never panics
 
   var deletions = 0, of_oldest = 0

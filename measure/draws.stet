@@ -5,8 +5,8 @@
 // on how long ago it was touched. Each access is split between the two in proportion, the rates are
 // worked out again from the split, and so on (expectation-maximization).
 //
-// Under newest first, a key's draw rate falls as it ages, so it's the rank that has a rate.
-import ./age { Standing }
+// The result is a *share* for each operation, which is the probability that it was a draw.
+import ./age { Rank, Standing }
 import ./bands { Band, band_of, steps_by_band }
 import ./touch { Touch }
 
@@ -17,39 +17,62 @@ const rounds = 30
 const least_accesses = 10
 const least_excess = 2.0
 
-// An access that may be a repeat. A cell is what has one draw rate: a key during one steady stretch
-// of the trace, or a band of ranks by age. Those bands are the first cells.
+// A cell is what has one draw rate: a key during one steady stretch of the trace, or a band of
+// ranks by age. A band's cell has the band's own number, and the keys' cells come after those.
+type Cells { accesses: List<F64>, candidates: List<Candidate> }
+  claim every candidate in @candidates { candidate.cell < @accesses.size }
+
+// An access that may be a repeat, and the band of its distance.
 type Candidate { at: Size, cell: Size, band: Band }
 
-// For how many operations each cell could be drawn.
-type Durations { of_ranks: List<F64>, stretch: Size }
-
-fn Durations.of_cell(self, cell: Size) -> F64 { @of_ranks.get(cell) else F64(@stretch) }
-
-// Returns the probability that each operation was a draw by popularity. A key's draw rate is taken
-// to be constant for `stretch` operations at a time, except where `standings` gives its rank by
-// age.
-pub fn draw_shares(touches: [Touch?], stretch: Size, standings: [Standing] = []) -> List<F64> {
-  proved require stretch >= 1
-    and touch.has_distances_inside(touches)
-    and age.are_possible(standings)
+// On the ring, a key's draw rate is taken to be constant for `stretch` operations at a time.
+pub fn shares_on_ring(touches: [Touch?], stretch: Size) -> List<F64> {
+  proved require stretch >= 1 and touch.has_distances_inside(touches)
   claim never panics
   claim result.size == touches.size
 
-  durations = Durations { of_ranks: rank_times(standings), stretch }
-  (candidates, accesses) = find_candidates(touches, stretch, standings)
+  // A key's draws are averaged over its whole stretch, even if it's deleted partway, which lowers
+  // its draw rate. Counting its wait after the deletion lowers the repeat rates too. Otherwise
+  // nearly every access in a store that turns over quickly would pass for a repeat.
+  waits = waits_by_band(touches, counts_deleted: true)
+  cells = sort_into_cells(touches, stretch, rank_at: _ => none)
+  split_accesses(touches, cells, waits, duration_of: _ => F64(stretch))
+}
 
-  // A deleted key can't be repeated, so counting its wait lowers the repeat rates, and new keys'
-  // repeats then pass for draws by age. The ring's suggestions would change if they didn't count
-  // it.
-  waits = waits_by_band(touches, counts_deleted: standings.is_empty())
-  var rates = first_repeat_rates(candidates, accesses, waits, durations), draws = accesses
+// Under newest first, a key's draw rate falls as it ages, so it's the rank that has a rate. A key
+// whose rank is unknown has one rate for the whole trace.
+pub fn shares_under_newest_first(touches: [Touch?], standings: [Standing]) -> List<F64> {
+  proved require touches.size >= 1 and touch.has_distances_inside(touches)
+  proved require standings.size == touches.size and age.are_possible(standings)
+  claim never panics
+  claim result.size == touches.size
+
+  // A rank's draws are averaged only over the time that a live key held it, so only live keys'
+  // waits count. Otherwise the repeat rates would be low, and repeats would pass for draws by age.
+  waits = waits_by_band(touches, counts_deleted: false)
+  cells = sort_into_cells(touches, touches.size, rank_at: at => standings[at].rank)
+  times = rank_times(standings)
+  split_accesses(touches, cells, waits, duration_of: cell => times.get(cell) else F64(touches.size))
+}
+
+// `duration_of` says for how many operations a cell could be drawn.
+fn split_accesses(
+  touches: [Touch?],
+  cells: Cells,
+  waits: [F64],
+  duration_of: fn(Size) -> F64,
+) -> List<F64> {
+  proved require waits.size == bands.count
+  proved require every candidate in cells.candidates { candidate.at < touches.size }
+  claim result.size == touches.size
+
+  var rates = first_repeat_rates(cells, waits, duration_of), draws = cells.accesses
   var shares = touch.access_weights(touches)
   for _ in 0..rounds {
-    var repeats = List.filled(bands.count, 0.0), next_draws = copy accesses
-    for Candidate { at, cell, band } in candidates {
+    var repeats = List.filled(bands.count, 0.0), next_draws = copy cells.accesses
+    for Candidate { at, cell, band } in cells.candidates {
       if rates[band] == 0.0 { continue }
-      repeat_share = rates[band] / (rates[band] + draws[cell] / durations.of_cell(cell))
+      repeat_share = rates[band] / (rates[band] + draws[cell] / duration_of(cell))
       shares[at] = 1.0 - repeat_share
       repeats[band] += repeat_share
       next_draws[cell] -= repeat_share
@@ -62,46 +85,40 @@ pub fn draw_shares(touches: [Touch?], stretch: Size, standings: [Standing] = [])
   shares
 }
 
-// Also returns the number of accesses in each cell.
-fn find_candidates(
-  touches: [Touch?],
-  stretch: Size,
-  standings: [Standing],
-) -> (List<Candidate>, List<F64>) {
+// An access goes in its rank's cell if `rank_at` gives it one, and otherwise in its key's.
+fn sort_into_cells(touches: [Touch?], stretch: Size, rank_at: fn(Size) -> Rank?) -> Cells {
   proved require stretch >= 1 and touch.has_distances_inside(touches)
   claim never panics
-  claim every candidate in result.0 {
-    candidate.at < touches.size and candidate.cell < result.1.size
-  }
+  claim every candidate in result.candidates { candidate.at < touches.size }
 
-  var candidates = List<Candidate>(), accesses = Map<(Int, Int), F64>()
-  for band in 0..bands.count {
-    invariant accesses.size == band and every cell, _ in accesses { cell.1 < band }
-
-    accesses[(-1, band)] = 0.0  // No key is -1, so this keeps the cell for a band of ranks.
-  }
-
+  var of_ranks = List.filled(bands.count, 0.0), of_keys = Map<(Int, Int), F64>()
+  var candidates = List<Candidate>()
   for at, entry in touches {
-    invariant accesses.size >= bands.count
-    invariant every candidate in candidates { candidate.at < at and candidate.cell < accesses.size }
-
-    Touch { key, distance, .. } = touch.access_in(entry) else continue
-    cell = if standings.get(at)?.rank is some(rank) {
-      band_of(rank)
-    } else {
-      accesses.position_or_insert((key, at / stretch), 0.0)
+    invariant every candidate in candidates {
+      candidate.at < at and candidate.cell < bands.count + of_keys.size
     }
 
-    accesses.value_at(cell) += 1.0
+    Touch { key, distance, .. } = touch.access_in(entry) else continue
+    cell = if rank_at(at) is some(rank) {
+      band = band_of(rank)
+      of_ranks[band] += 1.0
+      band
+    } else {
+      position = of_keys.position_or_insert((key, at / stretch), 0.0)
+      of_keys.value_at(position) += 1.0
+      bands.count + position
+    }
+
     if distance is some(steps) {
       candidates.push(Candidate { at, cell, band: band_of(steps) })
     }
   }
 
-  (candidates, accesses.values())
+  Cells { accesses: of_ranks + of_keys.values(), candidates }
 }
 
-// For each band, the total time that keys spent untouched at its distances.
+// For each band, the total time that keys spent untouched at its distances. With
+// `counts_deleted`, a key goes on waiting after its deletion.
 fn waits_by_band(touches: [Touch?], counts_deleted: Bool) -> List<F64> {
   proved require touch.has_distances_inside(touches)
   claim never panics
@@ -139,21 +156,15 @@ fn rank_times(standings: [Standing]) -> List<F64> {
 
 // A band starts with all its accesses as repeats, unless draws alone could explain them. Then its
 // rate is 0, and stays so.
-fn first_repeat_rates(
-  candidates: [Candidate],
-  accesses: [F64],
-  waits: [F64],
-  durations: Durations,
-) -> List<F64> {
+fn first_repeat_rates(cells: Cells, waits: [F64], duration_of: fn(Size) -> F64) -> List<F64> {
   proved require waits.size == bands.count
-    and every candidate in candidates { candidate.cell < accesses.size }
   claim never panics
   claim result.size == bands.count
 
   var counts = List.filled(waits.size, 0), expected_waits = List.filled(waits.size, 0.0)
-  for Candidate { cell, band, .. } in candidates {
+  for Candidate { cell, band, .. } in cells.candidates {
     counts[band] += 1
-    expected_waits[band] += durations.of_cell(cell) / accesses[cell]
+    expected_waits[band] += duration_of(cell) / cells.accesses[cell]
   }
 
   List.filled_by(waits.size, band => {

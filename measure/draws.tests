@@ -10,5 +10,5 @@ test "every share of a trace of loops is a probability" (loops: [(u8, u8); 6], s
     }
   }
 
-  expect draw_shares(touches, 1 + Int(stretch)).all(share => 0.0 <= share <= 1.0)
+  expect shares_on_ring(touches, 1 + Int(stretch)).all(share => 0.0 <= share <= 1.0)
 }

@@ -78,7 +78,9 @@ pub fn Trace.suggest(self, initial_keys: Size? = none) -> Plan {
   // Only insertions say anything of age.
   claim if @counts.inserts == 0 { not result.phases[0].uses_age() }
 
-  standings = if @counts.inserts > 0 { age.standings(@touches, @keys.size) } else { [] }
+  if @counts.inserts == 0 { return @ring_plan(initial_keys) }
+
+  standings = age.standings(@touches, @keys.size)
   var suggestion = @newest_first_plan(initial_keys, standings) else @ring_plan(initial_keys)
   suggestion.phases[0].victims = age.victims(@touches, standings)
   suggestion
@@ -96,11 +98,9 @@ spec fn Trace.lasting_keys(self, keys: Int) -> Int {
 // Returns none unless the trace clearly favors its latest insertions.
 fn Trace.newest_first_plan(self, initial_keys: Size?, standings: [Standing]) -> Plan? {
   proved require age.are_possible(standings)
-  proved require standings.is_empty() or standings.size == @touches.size
+  proved require standings.size == @touches.size and @counts.inserts > 0
 
-  if standings.is_empty() { return none }
-
-  shares = draws.draw_shares(@touches, @touches.size, standings)
+  shares = draws.shares_under_newest_first(@touches, standings)
   keys = initial_keys else @estimate_initial_keys(shares)
   key_draws = popularity.draws_by_key(@touches, shares, @keys.size)
   phase = Phase {
@@ -118,12 +118,12 @@ fn Trace.ring_plan(self, initial_keys: Size?) -> Plan {
   // Drift, repeats and skew all make keys come back sooner, so each is measured with the earlier
   // ones taken out.
   var steady_stretch = max(@touches.size, 1)
-  var shares = draws.draw_shares(@touches, steady_stretch)
+  var shares = draws.shares_on_ring(@touches, steady_stretch)
   bursts = Bursts(@touches)
   period = drift.period(@touches, shares, bursts, @keys.size)
   if period is some(length) {
     steady_stretch = length / 4  // Most such stretches fall between two moves.
-    shares = draws.draw_shares(@touches, steady_stretch)
+    shares = draws.shares_on_ring(@touches, steady_stretch)
   }
 
   keys = initial_keys else @estimate_initial_keys(shares)

@@ -114,6 +114,24 @@ test "a feed's repeats are told from its ranking" {
   expect (repeat.farthest - farthest).abs() <= farthest / 10
 }
 
+// Each ranking needs its own way to count a deleted key's wait. With the other's, the ring's chance
+// comes out as 0.98, and newest first's as 0.13.
+test "repeats are found in a store that turns over quickly, under either ranking" {
+  (ranking, keys, reads, skew) =
+    each((Ranking.ring, 500, 8, 0.0), (Ranking.newest_first, 100, 2, 0.99))
+  churning = Phase {
+    operations: 40_000,
+    mix: Mix { reads, inserts: 1, deletes: 1 },
+    skew,
+    repeat: Repeat { chance: 0.3, farthest: 50 },
+    ranking,
+  }
+
+  phase = trace_of(stream(keys, churning)).suggest(keys).phases[0]
+  expect phase.ranking == ranking
+  expect phase.repeat is some(repeat) and repeat.chance.is_near(0.3, 0.025)
+}
+
 test "repeats of new keys aren't newest first" {
   repeat = Repeat { chance: 0.7, farthest: 20 }
   phase = Phase { ..feed, ranking: :ring, skew: each(0.0, 1.0), repeat }
