@@ -1,15 +1,9 @@
-// Records a real trace, and measures it.
+// Records a real trace, and counts what's in it. The estimates start in suggestion.stet.
 import ../mix { Kind, Mix }
-import ../plan { Drift, Phase, Plan }
-import ./age { Standing }
-import ./bursts { Bursts }
-import ./draws
-import ./drift
-import ./newest
-import ./popularity
-import ./repeats
+import ../plan { Plan }
+import ./recording { Lifetime, Recording }
+import ./suggestion
 import ./touch { Touch }
-import ./visits
 
 // K is the trace's own type of key, such as Text or Int.
 pub type Trace<K: Key + Copy + Owned> {
@@ -78,12 +72,12 @@ pub fn Trace.suggest(self, initial_keys: Size? = none) -> Plan {
   // Only insertions say anything of age.
   claim if @counts.inserts == 0 { not result.phases[0].uses_age() }
 
-  if @counts.inserts == 0 { return @ring_plan(initial_keys) }
+  lifetimes = @keys.map((_, state) => Lifetime {
+    is_initial: state.is_initial,
+    is_deleted: state.last_touched is none,
+  })
 
-  standings = age.standings(@touches, @keys.size)
-  var suggestion = @newest_first_plan(initial_keys, standings) else @ring_plan(initial_keys)
-  suggestion.phases[0].victims = age.victims(@touches, standings)
-  suggestion
+  suggestion.plan_for(Recording(@counts, @touches, lifetimes), initial_keys)
 }
 
 // How many of the trace's first keys are initial ones that get more than one brief visit.
@@ -93,117 +87,4 @@ spec fn Trace.lasting_keys(self, keys: Int) -> Int {
       and @keys.value_at(number).is_initial
       and touch.comes_back_to(touch.accessed_keys(@touches), number)
   )
-}
-
-// Returns none unless the trace clearly favors its latest insertions.
-fn Trace.newest_first_plan(self, initial_keys: Size?, standings: [Standing]) -> Plan? {
-  proved require age.are_possible(standings)
-  proved require standings.size == @touches.size and @counts.inserts > 0
-
-  shares = draws.shares_under_newest_first(@touches, standings)
-  keys = initial_keys else @estimate_initial_keys(shares)
-  key_draws = popularity.draws_by_key(@touches, shares, @keys.size)
-  phase = Phase {
-    operations: @touches.size,
-    mix: @counts,
-    skew: try newest.clear_skew(standings, shares, key_draws, @keys_midway(keys)),
-    repeat: repeats.suggest(@touches, shares, Bursts(@touches)),
-    ranking: :newest_first,
-  }
-
-  Plan { initial_keys: keys, phases: [phase] }
-}
-
-fn Trace.ring_plan(self, initial_keys: Size?) -> Plan {
-  // Drift, repeats and skew all make keys come back sooner, so each is measured with the earlier
-  // ones taken out.
-  var steady_stretch = max(@touches.size, 1)
-  var shares = draws.shares_on_ring(@touches, steady_stretch)
-  bursts = Bursts(@touches)
-  period = drift.period(@touches, shares, bursts, @keys.size)
-  if period is some(length) {
-    steady_stretch = length / 4  // Most such stretches fall between two moves.
-    shares = draws.shares_on_ring(@touches, steady_stretch)
-  }
-
-  keys = initial_keys else @estimate_initial_keys(shares)
-  keys_midway = @keys_midway(keys)
-  calm_shares = bursts.leave_out(shares)
-  collision = popularity.typical_collision_chance(@touches, calm_shares, steady_stretch)
-  skew = if collision is some(chance) { popularity.skew_for(chance, keys_midway) } else { 0.0 }
-  phase = Phase {
-    operations: @touches.size,
-    mix: @counts,
-    skew,
-    repeat: repeats.suggest(@touches, shares, bursts),
-    drift: if period is some(length) { @drift_for(length, keys_midway) } else { none },
-  }
-
-  Plan { initial_keys: keys, phases: [phase] }
-}
-
-fn Trace.keys_midway(self, initial_keys: Size) -> Int {
-  max(initial_keys + (@counts.inserts - @counts.deletes) / 2, 1)
-}
-
-// Hot keys also change because they're deleted. The mix does that already, so it takes a faster
-// change than that to suggest drift.
-fn Trace.drift_for(self, period: Size, live_keys: Int) -> Drift? {
-  proved require live_keys >= 1
-
-  turnovers = F64(@counts.deletes) / F64(live_keys)
-  if not drift.is_clearly_shorter(period, F64(@touches.size) / (1.0 + turnovers)) { return none }
-
-  // This step replaces the hot keys, and leaves many moves before they come around again.
-  Drift { period, step: live_keys.isqrt() }
-}
-
-fn Trace.estimate_initial_keys(self, shares: [F64]) -> Size {
-  proved require shares.size == @touches.size
-  claim never panics
-  claim result + @touches.size <= plan.key_limit
-  claim result >= @lasting_keys(@keys.size)
-
-  visit_counts = visits.count_by_key(touch.accessed_keys(@touches), @keys.size)
-  var initial_draws = List<F64>(), regular_draws = List<F64>(), spare_keys = 0
-  for number, count in popularity.draws_by_key(@touches, shares, @keys.size) {
-    invariant initial_draws.size - spare_keys >= @lasting_keys(number)
-    invariant popularity.keys_drawn(regular_draws, 2.0) <= popularity.keys_drawn(initial_draws, 2.0)
-
-    KeyState { is_initial, last_touched } = @keys.value_at(number)
-    if not is_initial { continue }
-    initial_draws.push(count)
-    if popularity.is_regular(count, visit_counts[number]) {
-      regular_draws.push(count)
-    } else if count.round() == 1.0 and last_touched is not none {
-      spare_keys += 1
-    }
-  }
-
-  drawn = initial_draws.count(count => count > 0.0)
-  surplus = popularity.surplus_keys(initial_draws, regular_draws, shares.sum())
-  strays = max(surplus - popularity.keys_drawn(regular_draws, 1.0), 0)
-  estimate = F64(drawn - strays) + popularity.undrawn_keys(initial_draws, surplus, @discoveries())
-
-  // Deletions can reveal more keys than that, and need a stray that they name to stay in the plan.
-  // A long scan can imply more than a plan may have.
-  fewest = initial_draws.size - min(strays, spare_keys)
-  estimate.to_int_clamped(fewest, plan.key_limit - @touches.size)
-}
-
-// For each access, whether it's the trace's first sight of an initial key.
-fn Trace.discoveries(self) -> List<Bool> {
-  claim never panics
-
-  var discoveries = List<Bool>(), keys_seen = 0
-  for entry in @touches {
-    touch = entry else continue
-    if touch.is_access() {
-      discoveries.push(touch.key == keys_seen and @keys.value_at(touch.key).is_initial)
-    }
-
-    keys_seen = max(keys_seen, touch.key + 1)
-  }
-
-  discoveries
 }

@@ -1,0 +1,140 @@
+// Puts the estimates of a trace's settings together into a plan.
+import ../mix { Mix }
+import ../plan { Drift, Phase, Plan }
+import ./age { Standing }
+import ./bursts { Bursts }
+import ./draws
+import ./drift
+import ./newest
+import ./popularity
+import ./recording { Lifetime, Recording }
+import ./repeats
+import ./touch
+import ./visits
+
+// Trace.suggest has the claims about this. The initial keys are estimated unless they're given.
+pub fn plan_for(recording: Recording, given_keys: Size?) -> Plan {
+  // Only insertions say anything of age.
+  if recording.counts.inserts == 0 { return ring_plan(recording, given_keys) }
+
+  standings = age.standings(recording.touches, recording.keys.size)
+  var found =
+    newest_first_plan(recording, given_keys, standings) else ring_plan(recording, given_keys)
+  found.phases[0].victims = age.victims(recording.touches, standings)
+  found
+}
+
+// Returns none unless the trace clearly favors its latest insertions.
+fn newest_first_plan(recording: Recording, given_keys: Size?, standings: [Standing]) -> Plan? {
+  proved require recording.counts.inserts > 0
+  proved require standings.size == recording.touches.size and age.are_possible(standings)
+
+  Recording { counts, touches, keys } = recording
+  shares = draws.shares_under_newest_first(touches, standings)
+  initial_keys = given_keys else estimate_initial_keys(recording, shares)
+  key_draws = popularity.draws_by_key(touches, shares, keys.size)
+  phase = Phase {
+    operations: touches.size,
+    mix: counts,
+    skew: try newest.clear_skew(standings, shares, key_draws, keys_midway(initial_keys, counts)),
+    repeat: repeats.suggest(touches, shares, Bursts(touches)),
+    ranking: :newest_first,
+  }
+
+  Plan { initial_keys, phases: [phase] }
+}
+
+fn ring_plan(recording: Recording, given_keys: Size?) -> Plan {
+  Recording { counts, touches, keys } = recording
+
+  // Drift, repeats and skew all make keys come back sooner, so each is measured with the earlier
+  // ones taken out.
+  var steady_stretch = max(touches.size, 1)
+  var shares = draws.shares_on_ring(touches, steady_stretch)
+  bursts = Bursts(touches)
+  period = drift.period(touches, shares, bursts, keys.size)
+  if period is some(length) {
+    steady_stretch = length / 4  // Most such stretches fall between two moves.
+    shares = draws.shares_on_ring(touches, steady_stretch)
+  }
+
+  initial_keys = given_keys else estimate_initial_keys(recording, shares)
+  live_keys = keys_midway(initial_keys, counts)
+  collision = popularity.typical_collision_chance(touches, bursts.leave_out(shares), steady_stretch)
+  phase = Phase {
+    operations: touches.size,
+    mix: counts,
+    skew: if collision is some(chance) { popularity.skew_for(chance, live_keys) } else { 0.0 },
+    repeat: repeats.suggest(touches, shares, bursts),
+    drift: if period is some(length) { drift_for(length, live_keys, counts) } else { none },
+  }
+
+  Plan { initial_keys, phases: [phase] }
+}
+
+fn keys_midway(initial_keys: Size, counts: Mix) -> Int {
+  max(initial_keys + (counts.inserts - counts.deletes) / 2, 1)
+}
+
+// Hot keys also change because they're deleted. The mix does that already, so it takes a faster
+// change than that to suggest drift.
+fn drift_for(period: Size, live_keys: Int, counts: Mix) -> Drift? {
+  proved require live_keys >= 1
+
+  turnovers = F64(counts.deletes) / F64(live_keys)
+  if not drift.is_clearly_shorter(period, F64(counts.total()) / (1.0 + turnovers)) { return none }
+
+  // This step replaces the hot keys, and leaves many moves before they come around again.
+  Drift { period, step: live_keys.isqrt() }
+}
+
+fn estimate_initial_keys(recording: Recording, shares: [F64]) -> Size {
+  proved require shares.size == recording.touches.size
+  claim never panics
+  claim result + recording.touches.size <= plan.key_limit
+  claim result >= recording.lasting_keys(recording.keys.size)
+
+  visit_counts = visits.count_by_key(touch.accessed_keys(recording.touches), recording.keys.size)
+  var initial_draws = List<F64>(), regular_draws = List<F64>(), spare_keys = 0
+  for number, count in popularity.draws_by_key(recording.touches, shares, recording.keys.size) {
+    invariant initial_draws.size - spare_keys >= recording.lasting_keys(number)
+    invariant popularity.keys_drawn(regular_draws, 2.0) <= popularity.keys_drawn(initial_draws, 2.0)
+
+    Lifetime { is_initial, is_deleted } = recording.keys[number]
+    if not is_initial { continue }
+    initial_draws.push(count)
+    if popularity.is_regular(count, visit_counts[number]) {
+      regular_draws.push(count)
+    } else if count.round() == 1.0 and not is_deleted {
+      spare_keys += 1
+    }
+  }
+
+  drawn = initial_draws.count(count => count > 0.0)
+  surplus = popularity.surplus_keys(initial_draws, regular_draws, shares.sum())
+  strays = max(surplus - popularity.keys_drawn(regular_draws, 1.0), 0)
+  estimate =
+    F64(drawn - strays) + popularity.undrawn_keys(initial_draws, surplus, discoveries(recording))
+
+  // Deletions can reveal more keys than that, and need a stray that they name to stay in the plan.
+  // A long scan can imply more than a plan may have.
+  fewest = initial_draws.size - min(strays, spare_keys)
+  estimate.to_int_clamped(fewest, plan.key_limit - recording.touches.size)
+}
+
+// For each access, whether it's the trace's first sight of an initial key.
+fn discoveries(recording: Recording) -> List<Bool> {
+  claim never panics
+
+  var found = List<Bool>(), keys_seen = 0
+  for entry in recording.touches {
+    touch = entry else continue
+    if touch.is_access() {
+      found.push(touch.key == keys_seen and recording.keys[touch.key].is_initial)
+    }
+
+    keys_seen = max(keys_seen, touch.key + 1)
+  }
+
+  found
+}
