@@ -1,4 +1,4 @@
-// Estimates how many keys a trace drew from, and how skewed the draws were.
+// Measures how often a trace drew each key, and how skewed the draws were.
 //
 // `shares` says how far each operation counts as a draw, so that repeats don't pass for popularity.
 import ../generate/zipf
@@ -53,64 +53,6 @@ pub fn typical_collision_chance(touches: [Touch?], shares: [F64], stretch: Size)
 
   chances.sort_by(chance => chance)
   chances.get(chances.size / 2)
-}
-
-// Whether a key only seems rare because its later visits are taken for repeats, as a poll's are.
-// A cold key's repeats often give it an extra visit or two, and the cold keys that are drawn twice
-// are what tells a large store from strays. So it takes more visits to set one of those aside.
-pub fn is_regular(draws: F64, visits: Int) -> Bool {
-  (draws.round() == 1.0 and visits >= 2) or (draws.round() == 2.0 and visits >= 5)
-}
-
-// How many more of these keys are drawn once than chance explains, in a trace whose other keys are
-// drawn many times. They're strays or regulars, and say nothing of the keys that it missed.
-// `regular_draws` repeats the regulars' draws, and `all_draws` includes those of any other keys.
-pub fn surplus_keys(draws: [F64], regular_draws: [F64], all_draws: F64) -> Size {
-  proved require keys_drawn(regular_draws, 2.0) <= keys_drawn(draws, 2.0)
-  claim result <= draws.size
-
-  once = keys_drawn(draws, 1.0)
-  twice = keys_drawn(draws, 2.0) - keys_drawn(regular_draws, 2.0)
-  brief = once - keys_drawn(regular_draws, 1.0)
-
-  // The cold keys of a steep skew get few draws too, but many of those are drawn twice.
-  are_others_drawn_often = 10 * twice <= draws.count(count => count.round() >= 2.0)
-  are_few = 10.0 * F64(brief) <= all_draws - regular_draws.sum()
-  if not (are_others_drawn_often and are_few) { return 0 }
-
-  // Even such a store has keys that are drawn once by chance, but fewer than are drawn twice.
-  max(once - twice, 0)
-}
-
-pub fn keys_drawn(draws: [F64], times: F64) -> Size { draws.count(count => count.round() == times) }
-
-// The number of keys that were never drawn, judging by those that were drawn only once or twice.
-// This is Chao's estimate, which is right for equally popular keys, and low for skewed ones.
-// `discoveries` says which of the trace's accesses met one of these keys for the first time.
-pub fn undrawn_keys(draws: [F64], surplus: Size, discoveries: [Bool]) -> F64 {
-  once = F64(keys_drawn(draws, 1.0) - surplus)
-  twice = F64(keys_drawn(draws, 2.0))
-
-  // A loop draws each key once and then repeats it, which looks like a sample of a huge store. But
-  // such a sample would go on meeting new keys to its end.
-  min(chao_estimate(once, twice), chao_estimate(discoveries_at_final_pace(discoveries), 0.0))
-}
-
-fn chao_estimate(once: F64, twice: F64) -> F64 { once * (once - 1.0) / (2.0 * (twice + 1.0)) }
-
-// How many keys the trace would have met at its slowest pace from any discovery to its end. The
-// pace is taken over at least a tenth of the accesses, since a shorter lull may be a few rereads.
-fn discoveries_at_final_pace(discoveries: [Bool]) -> F64 {
-  accesses = F64(discoveries.size)
-  var fewest = accesses, found = 0.0
-  for at, is_discovery in reverse discoveries {
-    if not is_discovery { continue }
-    found += 1.0
-    rest = F64(discoveries.size - at)
-    if rest >= accesses / 10.0 { fewest = min(fewest, found * accesses / rest) }
-  }
-
-  fewest.floor()
 }
 
 // The skew at which draws from this many keys collide with this chance.

@@ -5,12 +5,11 @@ import ./age { Standing }
 import ./bursts { Bursts }
 import ./draws
 import ./drift
+import ./initial_keys { estimate_initial_keys }
 import ./newest
 import ./popularity
-import ./recording { Lifetime, Recording }
+import ./recording { Recording }
 import ./repeats
-import ./touch
-import ./visits
 
 // Trace.suggest has the claims about this. The initial keys are estimated unless they're given.
 pub fn plan_for(recording: Recording, given_keys: Size?) -> Plan {
@@ -86,55 +85,4 @@ fn drift_for(period: Size, live_keys: Int, counts: Mix) -> Drift? {
 
   // This step replaces the hot keys, and leaves many moves before they come around again.
   Drift { period, step: live_keys.isqrt() }
-}
-
-fn estimate_initial_keys(recording: Recording, shares: [F64]) -> Size {
-  proved require shares.size == recording.touches.size
-  claim never panics
-  claim result + recording.touches.size <= plan.key_limit
-  claim result >= recording.lasting_keys(recording.keys.size)
-
-  visit_counts = visits.count_by_key(touch.accessed_keys(recording.touches), recording.keys.size)
-  var initial_draws = List<F64>(), regular_draws = List<F64>(), spare_keys = 0
-  for number, count in popularity.draws_by_key(recording.touches, shares, recording.keys.size) {
-    invariant initial_draws.size - spare_keys >= recording.lasting_keys(number)
-    invariant popularity.keys_drawn(regular_draws, 2.0) <= popularity.keys_drawn(initial_draws, 2.0)
-
-    Lifetime { is_initial, is_deleted } = recording.keys[number]
-    if not is_initial { continue }
-    initial_draws.push(count)
-    if popularity.is_regular(count, visit_counts[number]) {
-      regular_draws.push(count)
-    } else if count.round() == 1.0 and not is_deleted {
-      spare_keys += 1
-    }
-  }
-
-  drawn = initial_draws.count(count => count > 0.0)
-  surplus = popularity.surplus_keys(initial_draws, regular_draws, shares.sum())
-  strays = max(surplus - popularity.keys_drawn(regular_draws, 1.0), 0)
-  estimate =
-    F64(drawn - strays) + popularity.undrawn_keys(initial_draws, surplus, discoveries(recording))
-
-  // Deletions can reveal more keys than that, and need a stray that they name to stay in the plan.
-  // A long scan can imply more than a plan may have.
-  fewest = initial_draws.size - min(strays, spare_keys)
-  estimate.to_int_clamped(fewest, plan.key_limit - recording.touches.size)
-}
-
-// For each access, whether it's the trace's first sight of an initial key.
-fn discoveries(recording: Recording) -> List<Bool> {
-  claim never panics
-
-  var found = List<Bool>(), keys_seen = 0
-  for entry in recording.touches {
-    touch = entry else continue
-    if touch.is_access() {
-      found.push(touch.key == keys_seen and recording.keys[touch.key].is_initial)
-    }
-
-    keys_seen = max(keys_seen, touch.key + 1)
-  }
-
-  found
 }
