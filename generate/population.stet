@@ -2,7 +2,7 @@
 //
 // A Layout works out the slot that each key starts in, and only keys that have moved are stored. So
 // memory grows with the changes, and never beyond the number of live keys.
-import ./ages { Ages }
+import ./age_index { AgeIndex }
 import ./layout { Layout }
 
 pub type Population {
@@ -11,7 +11,7 @@ pub type Population {
   layout: Layout,
   moved_keys: Map<Int, Int>,   // By slot.
   moved_slots: Map<Int, Int>,  // By key.
-  ages: Ages?,
+  ages: AgeIndex?,
 }
   claim @size <= @next_key and @layout.size() <= @next_key
   claim every slot, key in @moved_keys { 0 <= slot < @size and @moved_slots.get(key) == slot }
@@ -37,7 +37,7 @@ pub fn Population.new(size: Size, hot_spots: Size = 1, most_keys: Size? = none) 
   claim every key: Int { result.has(key) == (0 <= key < size) }
 
   layout = Layout(size, hot_spots)
-  ages = most_keys.map(limit => Ages(limit))
+  ages = most_keys.map(limit => AgeIndex(limit))
   Population { size, next_key: size, layout, moved_keys: Map(), moved_slots: Map(), ages }
 }
 
@@ -120,7 +120,7 @@ spec fn Population.count_from(self, key: Size) -> Int {
   if key >= @next_key { 0 } else { Int(@has(key)) + @count_from(key + 1) }
 }
 
-proof fn Population.survivors_are_live(self, ages: Ages, key: Size) {
+proof fn Population.survivors_are_live(self, ages: AgeIndex, key: Size) {
   require identical(@ages, some(ages)) and key <= @next_key
   claim @count_from(key) == @size - ages.count_older(key)
   decreases @next_key - key

@@ -6,7 +6,7 @@
 // worked out again from the split, and so on (expectation-maximization).
 //
 // The result is a *share* for each operation, which is the probability that it was a draw.
-import ./age { Rank, Standing }
+import ./dating { Rank, Standing }
 import ./bands { Band, band_of, steps_by_band }
 import ./touch { Touch }
 
@@ -43,7 +43,7 @@ pub fn shares_on_ring(touches: [Touch?], stretch: Size) -> List<F64> {
 // whose rank is unknown has one rate for the whole trace.
 pub fn shares_under_newest_first(touches: [Touch?], standings: [Standing]) -> List<F64> {
   proved require touches.size >= 1 and touch.has_distances_inside(touches)
-  proved require standings.size == touches.size and age.are_possible(standings)
+  proved require standings.size == touches.size and dating.are_possible(standings)
   claim never panics
   claim result.size == touches.size
 
@@ -140,7 +140,7 @@ fn waits_by_band(touches: [Touch?], counts_deleted: Bool) -> List<F64> {
 
 // For each band, the total time that its ranks were held by keys of a known age.
 fn rank_times(standings: [Standing]) -> List<F64> {
-  proved require age.are_possible(standings)
+  proved require dating.are_possible(standings)
   claim never panics
 
   var by_keys = List<Int>()

@@ -2,7 +2,7 @@
 //
 // The skew is fitted to the draws of dated keys, since only their ranks are known. So it doesn't
 // depend on how many other keys the store is thought to hold.
-import ./age { Standing }
+import ./dating { Standing }
 import ./bands { band_of }
 import ./popularity { steepest_skew, total_weight }
 

@@ -1,7 +1,7 @@
 // Puts the estimates of a trace's settings together into a plan.
 import ../mix { Mix }
 import ../plan { Drift, Phase, Plan }
-import ./age { Standing }
+import ./dating { Standing }
 import ./bursts { Bursts }
 import ./draws
 import ./drift
@@ -16,17 +16,17 @@ pub fn plan_for(recording: Recording, given_keys: Size?) -> Plan {
   // Only insertions say anything of age.
   if recording.counts.inserts == 0 { return ring_plan(recording, given_keys) }
 
-  standings = age.standings(recording.touches, recording.keys.size)
+  standings = dating.standings(recording.touches, recording.keys.size)
   var found =
     newest_first_plan(recording, given_keys, standings) else ring_plan(recording, given_keys)
-  found.phases[0].victims = age.victims(recording.touches, standings)
+  found.phases[0].victims = dating.victims(recording.touches, standings)
   found
 }
 
 // Returns none unless the trace clearly favors its latest insertions.
 fn newest_first_plan(recording: Recording, given_keys: Size?, standings: [Standing]) -> Plan? {
   proved require recording.counts.inserts > 0
-  proved require standings.size == recording.touches.size and age.are_possible(standings)
+  proved require standings.size == recording.touches.size and dating.are_possible(standings)
 
   Recording { counts, touches, keys } = recording
   shares = draws.shares_under_newest_first(touches, standings)

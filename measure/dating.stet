@@ -2,7 +2,7 @@
 //
 // A trace only shows the age of a key that it has inserted, and not since deleted. Those keys are
 // *dated*, and any others count as older.
-import ../generate/ages { Ages }
+import ../generate/age_index { AgeIndex }
 import ../plan { Victims }
 import ./touch { Touch }
 
@@ -24,33 +24,33 @@ pub fn standings(touches: [Touch?], keys: Size) -> List<Standing> {
   claim terminates
   claim result.size == touches.size and are_possible(result)
 
-  // A dated key is known to `ages` by the position of its latest insertion among all insertions.
-  var ages = Ages(touches.size), dates = List<Size?>.filled(keys, none)
+  // A dated key is known to `index` by the position of its latest insertion among all insertions.
+  var index = AgeIndex(touches.size), dates = List<Size?>.filled(keys, none)
   var insertions = 0, dated_keys = 0, found = List<Standing>()
   for at, entry in touches {
     invariant found.size == at and are_possible(found)
-    invariant 0 <= insertions <= at and ages.limit == touches.size and dates.size == keys
-    invariant dated_keys == ages.count_older(insertions)
+    invariant 0 <= insertions <= at and index.limit == touches.size and dates.size == keys
+    invariant dated_keys == index.count_older(insertions)
     invariant every date: Int {
-      if date >= insertions { ages.has(date) }
+      if date >= insertions { index.has(date) }
     }
 
     invariant every key, dated in dates {
       if dated is some(date) {
-        date < insertions and ages.has(date) and every other in 0..key { dates[other] != date }
+        date < insertions and index.has(date) and every other in 0..key { dates[other] != date }
       }
     }
 
-    proof ages.counts_rise()
+    proof index.counts_rise()
     Touch { key, kind, .. } = entry else {
       found.push(Standing { dated_keys, rank: none })
       continue
     }
 
-    rank = dates[key].map(date => Rank(dated_keys - ages.position_of(date)))
+    rank = dates[key].map(date => Rank(dated_keys - index.position_of(date)))
     found.push(Standing { dated_keys, rank })
     if kind is :insert | :delete and dates[key].take() is some(date) {
-      ages.delete(date)
+      index.delete(date)
       dated_keys -= 1
     }
 

@@ -8,9 +8,9 @@
 // last survivor, so deleted keys only take memory while there are survivors near them.
 //
 // The tree is kept in a Map so that loops can edit it. A recursion can't be proved never to panic.
-part proofs/ages
+part proofs/age_index
 
-pub type Ages {
+pub type AgeIndex {
   pub readonly limit: Size,  // Every key is below this.
   survivors: Size,
   longest_list: Size,
@@ -27,15 +27,15 @@ type Span { first: Size, end: Size } where first <= end
 // A span's deleted keys in order, or else the number of survivors in its older half.
 type Node = listed(List<Int>) | halved(Size)
 
-pub fn Ages.new(limit: Size, longest_list: Size = 128) -> Ages {
+pub fn AgeIndex.new(limit: Size, longest_list: Size = 128) -> AgeIndex {
   claim result.limit == limit
   claim every key: Int { result.has(key) and result.count_older(key) == max(key, 0) }
 
-  Ages { limit, survivors: limit, longest_list }
+  AgeIndex { limit, survivors: limit, longest_list }
 }
 
 // The survivor that has this many older ones.
-pub fn Ages.key_at(self, position: Size) -> Int {
+pub fn AgeIndex.key_at(self, position: Size) -> Int {
   proved require position < @count_older(@limit)
   claim never panics
   claim 0 <= result < @limit and @has(result) and @count_older(result) == position
@@ -60,7 +60,7 @@ pub fn Ages.key_at(self, position: Size) -> Int {
 }
 
 // The number of survivors that are older than this one.
-pub fn Ages.position_of(self, key: Int) -> Int {
+pub fn AgeIndex.position_of(self, key: Int) -> Int {
   proved require 0 <= key < @limit and @has(key)
   claim never panics
   claim terminates
@@ -85,7 +85,7 @@ pub fn Ages.position_of(self, key: Int) -> Int {
   }
 }
 
-pub fn Ages.delete(edit self, key: Int) {
+pub fn AgeIndex.delete(edit self, key: Int) {
   proved require 0 <= key < @limit and @has(key)
   claim never panics
   claim terminates
@@ -201,7 +201,7 @@ fn count_below(sorted: [Int], key: Int) -> Int {
   sorted.partition_point(other => other < key)
 }
 
-fn Ages.whole(self) -> Span { Span { first: 0, end: @limit } }
+fn AgeIndex.whole(self) -> Span { Span { first: 0, end: @limit } }
 
 fn Span.size(self) -> Int { @end - @first }
 fn Span.middle(self) -> Size { (@first + @end) / 2 }
@@ -214,11 +214,11 @@ fn Span.half_with(self, key: Int) -> Span {
 
 // The claims above are written in terms of these definitions.
 
-pub spec fn Ages.has(self, key: Int) -> Bool { not @gone.has(key) }
+pub spec fn AgeIndex.has(self, key: Int) -> Bool { not @gone.has(key) }
 
-pub spec fn Ages.count_older(self, key: Int) -> Int { survivors_below(@gone, key) }
+pub spec fn AgeIndex.count_older(self, key: Int) -> Int { survivors_below(@gone, key) }
 
-pub proof fn Ages.counts_rise(self) {
+pub proof fn AgeIndex.counts_rise(self) {
   claim every low: Int, high: Int {
     if 0 <= low < high { @count_older(low) + Int(@has(low)) <= @count_older(high) }
   }

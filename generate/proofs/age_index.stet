@@ -1,5 +1,5 @@
 // What makes the tree right, and why each edit keeps it so.
-part of ages
+part of age_index
 
 // Whether the tree from this span down describes the keys that are gone.
 spec fn is_right(nodes: Map<Span, Node>, gone: [Int], span: Span) -> Bool {
