@@ -8,12 +8,13 @@ import ./layout { Layout }
 pub type Population {
   pub readonly size: Size,
   pub readonly next_key: Size,  // No key from here up has ever been live.
+  pub readonly limit: Size,     // No key from here up ever will be.
   layout: Layout,
   moved_keys: Map<Int, Int>,   // By slot.
   moved_slots: Map<Int, Int>,  // By key.
   ages: AgeIndex?,
 }
-  claim @size <= @next_key and @layout.size() <= @next_key
+  claim @size <= @next_key <= @limit and @layout.size() <= @next_key
   claim every slot, key in @moved_keys { 0 <= slot < @size and @moved_slots.get(key) == slot }
   claim every key, slot in @moved_slots { 0 <= key < @next_key and @moved_keys.get(slot) == key }
 
@@ -24,25 +25,30 @@ pub type Population {
 
   // The survivors are the live keys, followed by the keys that are yet to be inserted.
   claim if @ages is some(ages) {
-    @next_key <= ages.limit
+    ages.limit == @limit
       and ages.count_older(@next_key) == @size
       and every key: Size { ages.has(key) == (@has(key) or key >= @next_key) }
   }
 
-// To find keys by age, which slows deletions, give the most keys that will ever have been live.
-pub fn Population.new(size: Size, hot_spots: Size = 1, most_keys: Size? = none) -> Population {
-  require hot_spots >= 1 and size <= (most_keys else size)
+// Only a population that indexes ages can find keys by age, and the index slows its deletions.
+pub fn Population.new(
+  size: Size,
+  limit: Size,
+  hot_spots: Size = 1,
+  indexes_ages: Bool = false,
+) -> Population {
+  require hot_spots >= 1 and size <= limit
   claim never allocates
-  claim result.size == size and result.next_key == size and result.most_keys() == most_keys
+  claim result.size == size and result.next_key == size and result.limit == limit
+  claim result.indexes_ages() == indexes_ages
   claim every key: Int { result.has(key) == (0 <= key < size) }
 
   layout = Layout(size, hot_spots)
-  ages = most_keys.map(limit => AgeIndex(limit))
-  Population { size, next_key: size, layout, moved_keys: Map(), moved_slots: Map(), ages }
+  ages = if indexes_ages { AgeIndex(limit) } else { none }
+  Population { size, next_key: size, limit, layout, moved_keys: Map(), moved_slots: Map(), ages }
 }
 
-// This is none if keys can't be found by age.
-pub fn Population.most_keys(self) -> Size? { @ages?.limit }
+pub fn Population.indexes_ages(self) -> Bool { @ages is not none }
 
 pub fn Population.has(self, key: Int) -> Bool {
   claim if result { 0 <= key < @next_key and @size > 0 }
@@ -82,7 +88,7 @@ pub fn Population.oldest(self) -> Int {
 
 // Makes next_key live, in a new last slot.
 pub fn Population.insert(edit self) {
-  require @next_key < (@most_keys() else (1 << 56))
+  require @next_key < @limit
   claim @size == old @size + 1 and @next_key == old @next_key + 1
   claim every key: Int { @has(key) == (key == old @next_key or (old self).has(key)) }
 

@@ -2,7 +2,8 @@ type Step = insert | delete(u8)
 
 test "it behaves like a list of every key" (initial: u8, spots: u8, steps: List<Step>) {
   size = Int(initial) % 8
-  var population = Population(size, 1 + Int(spots) % 3), next_key = size
+  var population = Population(size, limit: size + steps.size, hot_spots: 1 + Int(spots) % 3)
+  var next_key = size
   var model = List.filled_by(size, slot => population.key_at(slot))
   expect model.sorted() == List.filled_by(size, key => key)
   for step in steps {
@@ -23,7 +24,7 @@ test "it behaves like a list of every key" (initial: u8, spots: u8, steps: List<
 }
 
 test "only changes take memory" {
-  var population = Population(1_000_000_000_000)
+  var population = Population(1_000_000_000_000, limit: 1 << 53)
   population.insert()
   expect population.moved_keys.is_empty()
   population.delete(7)
@@ -32,7 +33,7 @@ test "only changes take memory" {
 }
 
 test "a steady turnover of keys needs no more memory" {
-  var population = Population(10)
+  var population = Population(10, limit: 1010)
   for step in 0..1000 {
     population.delete(population.key_at(step % 10))
     population.insert()

@@ -42,9 +42,8 @@ pub type Workload {
   // No repeat is out of the history's reach.
   claim every phase in @plan.phases { (phase.repeat?.farthest else 0) <= @picker.history.span }
 
-  // Ages are kept from the start if any phase will need them, and otherwise cost nothing.
-  claim if @population.most_keys() is some(limit) { limit == @plan.most_keys() }
-  claim (@population.most_keys() is not none) == @plan.phases.any(phase => phase.uses_age())
+  // Ages are indexed from the start if any phase will need them, and otherwise cost nothing.
+  claim @population.indexes_ages() == @plan.phases.any(phase => phase.uses_age())
 
   // A scatter has room for the plan's worst case, and the stream never outgrows that.
   claim @numbering?.scatter == @plan.scatter
@@ -58,6 +57,7 @@ pub type Workload {
   )
 
   // No key or count can overflow.
+  claim @population.limit == @plan.most_keys()
   claim @population.next_key <= @plan.initial_keys + @tallies.sum(tally => tally.emitted.total())
   claim every tally in @tallies {
     max(tally.replaced.total(), tally.repeats + tally.repeats_not_found) <= tally.emitted.total()
@@ -82,11 +82,15 @@ pub fn Workload.new(take plan: Plan, seed: Int = 0) -> Workload fails InvalidPla
 
   plan.check()
   proof usage.covers_start(plan)
-  most_keys = if plan.phases.any(phase => phase.uses_age()) { Size(plan.most_keys()) } else { none }
   Workload {
     tallies: List.filled(plan.phases.size, Tally {}),
     phase: 0,
-    population: Population(plan.initial_keys, plan.hot_spots, most_keys),
+    population: Population(
+      plan.initial_keys,
+      limit: Size(plan.most_keys()),
+      hot_spots: plan.hot_spots,
+      indexes_ages: plan.phases.any(phase => phase.uses_age()),
+    ),
     picker: Picker(plan.phases, seed),
     numbering: plan.scatter.map(settings => Numbering(settings)),
     plan,

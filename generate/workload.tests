@@ -14,5 +14,5 @@ test "deletions are indexed only if some phase picks keys by age" {
   var phases: List<Phase> = [plain, plain]
   phases[each(0, 1)] = Phase { ..plain, ranking, victims }
   workload = Workload(Plan { initial_keys: 100, phases })
-  expect (workload.population.most_keys() is not none) == is_indexed
+  expect workload.population.indexes_ages() == is_indexed
 }
