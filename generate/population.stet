@@ -8,7 +8,7 @@ import ./layout { Layout }
 pub type Population {
   pub readonly size: Size,
   pub readonly next_key: Size,  // No key from here up has ever been live.
-  pub readonly limit: Size,     // No key from here up ever will be.
+  pub readonly limit: Size,     // No key from here up will ever be live.
   layout: Layout,
   moved_keys: Map<Int, Int>,   // By slot.
   moved_slots: Map<Int, Int>,  // By key.

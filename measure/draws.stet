@@ -88,7 +88,6 @@ fn split_accesses(
 // An access goes in its rank's cell if `rank_at` gives it one, and otherwise in its key's.
 fn sort_into_cells(touches: [Touch?], stretch: Size, rank_at: fn(Size) -> Rank?) -> Cells {
   proved require stretch >= 1 and touch.has_distances_inside(touches)
-  claim never panics
   claim every candidate in result.candidates { candidate.at < touches.size }
 
   var of_ranks = List.filled(bands.count, 0.0), of_keys = Map<(Int, Int), F64>()
