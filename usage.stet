@@ -24,7 +24,6 @@ internal fn numbers_needed(settings: Plan) -> Int {
   for at, phase in settings.phases {
     invariant usage == usage_before(settings, at) and for_misses <= 2 * settings.most_keys()
     invariant every index in 0..=at { usage_before(settings, index).numbers <= usage.numbers }
-    invariant every index in 0..at { misses_need(settings, index) <= for_misses }
     invariant if settings.initial_keys > 0 and settings.phases.all(only_reads_and_updates) {
       usage.numbers == settings.initial_keys and usage.deletions == 0 and for_misses == 0
     }

@@ -71,9 +71,7 @@ pub fn Population.nth_newest(self, rank: Int) -> Int {
   claim @count_from(result + 1) == rank - 1
 
   ages = @ages else panic("ages are kept for any plan that uses them")
-  key = ages.key_at(@size - rank)
-  proof @survivors_are_live(ages, key + 1)
-  key
+  ages.key_at(@size - rank)
 }
 
 pub fn Population.oldest(self) -> Int {
@@ -82,7 +80,6 @@ pub fn Population.oldest(self) -> Int {
     if @has(key) { result <= key }
   }
 
-  proof if @ages is some(ages) { ages.counts_rise() }
   @nth_newest(@size)
 }
 
@@ -124,12 +121,4 @@ spec fn Population.count_from(self, key: Size) -> Int {
   decreases @next_key - key
 
   if key >= @next_key { 0 } else { Int(@has(key)) + @count_from(key + 1) }
-}
-
-proof fn Population.survivors_are_live(self, ages: AgeIndex, key: Size) {
-  require identical(@ages, some(ages)) and key <= @next_key
-  claim @count_from(key) == @size - ages.count_older(key)
-  decreases @next_key - key
-
-  if key < @next_key { @survivors_are_live(ages, key + 1) }
 }

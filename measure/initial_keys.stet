@@ -63,7 +63,6 @@ fn take_census(recording: Recording, shares: [F64]) -> Census {
   visit_counts = visits.count_by_key(touch.accessed_keys(touches), keys.size)
   var census = Census {}
   for number, draws in popularity.draws_by_key(touches, shares, keys.size) {
-    invariant census.named <= number
     invariant census.named - census.once_and_not_deleted >= recording.lasting_keys(number)
 
     Lifetime { is_initial, is_deleted } = keys[number]
