@@ -31,11 +31,12 @@ pub fn shares_on_ring(touches: [Touch?], stretch: Size) -> List<F64> {
   claim never panics
   claim result.size == touches.size
 
+  cells = sort_into_cells(touches, stretch, rank_at: _ => none)
+
   // A key's draws are averaged over its whole stretch, even if it's deleted partway, which lowers
   // its draw rate. Counting its wait after the deletion lowers the repeat rates too. Otherwise
   // nearly every access in a store that turns over quickly would pass for a repeat.
   waits = waits_by_band(touches, counts_deleted: true)
-  cells = sort_into_cells(touches, stretch, rank_at: _ => none)
   split_accesses(touches, cells, waits, duration_of: _ => F64(stretch))
 }
 
@@ -47,18 +48,19 @@ pub fn shares_under_newest_first(touches: [Touch?], standings: [Standing]) -> Li
   claim never panics
   claim result.size == touches.size
 
+  times = rank_times(standings)
+  cells = sort_into_cells(touches, touches.size, rank_at: at => standings[at].rank)
+
   // A rank's draws are averaged only over the time that a live key held it, so only live keys'
   // waits count. Otherwise the repeat rates would be low, and repeats would pass for draws by age.
   waits = waits_by_band(touches, counts_deleted: false)
-  cells = sort_into_cells(touches, touches.size, rank_at: at => standings[at].rank)
-  times = rank_times(standings)
   split_accesses(touches, cells, waits, duration_of: cell => times.get(cell) else F64(touches.size))
 }
 
 // `duration_of` says for how many operations a cell could be drawn.
 fn split_accesses(
   touches: [Touch?],
-  cells: Cells,
+  take cells: Cells,
   waits: [F64],
   duration_of: fn(Size) -> F64,
 ) -> List<F64> {
@@ -66,8 +68,12 @@ fn split_accesses(
   proved require every candidate in cells.candidates { candidate.at < touches.size }
   claim result.size == touches.size
 
-  var rates = first_repeat_rates(cells, waits, duration_of), draws = cells.accesses
-  var shares = touch.access_weights(touches)
+  var rates = first_repeat_rates(cells, waits, duration_of)
+
+  // A rate of 0 stays so, and the rounds take most of a suggestion's time.
+  cells.candidates.retain(candidate => rates[candidate.band] != 0.0)
+
+  var draws = cells.accesses, shares = touch.access_weights(touches)
   for _ in 0..rounds {
     var repeats = List.filled(bands.count, 0.0), next_draws = copy cells.accesses
     for Candidate { at, cell, band } in cells.candidates {
@@ -113,7 +119,10 @@ fn sort_into_cells(touches: [Touch?], stretch: Size, rank_at: fn(Size) -> Rank?)
     }
   }
 
-  Cells { accesses: of_ranks + of_keys.values(), candidates }
+  var accesses = of_ranks
+  accesses.reserve(of_keys.size)
+  for _, count in of_keys { accesses.push(count) }
+  Cells { accesses, candidates }
 }
 
 // For each band, the total time that keys spent untouched at its distances. With
@@ -154,7 +163,7 @@ fn rank_times(standings: [Standing]) -> List<F64> {
 }
 
 // A band starts with all its accesses as repeats, unless draws alone could explain them. Then its
-// rate is 0, and stays so.
+// rate is 0.
 fn first_repeat_rates(cells: Cells, waits: [F64], duration_of: fn(Size) -> F64) -> List<F64> {
   proved require waits.size == bands.count
   claim never panics

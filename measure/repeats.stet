@@ -21,14 +21,14 @@ pub fn suggest(touches: [Touch?], shares: [F64], bursts: Bursts) -> Repeat? {
     0.0 <= repeat.chance <= 1.0 and 1 <= repeat.nearest <= repeat.farthest
   }
 
-  accesses = bursts.leave_out(touch.access_weights(touches))
-  draws = bursts.leave_out(shares)
-  var by_distance = List.filled(touches.size, 0.0)
-  for at, entry in touches {
-    if entry?.distance is some(steps) { by_distance[steps] += accesses[at] - draws[at] }
+  var by_distance = List.filled(touches.size, 0.0), accesses = 0.0
+  for at, weight in bursts.leave_out(touch.access_weights(touches)) {
+    if weight == 0.0 { continue }
+    accesses += 1.0
+    if touches[at]?.distance is some(steps) { by_distance[steps] += 1.0 - shares[at] }
   }
 
-  chance = by_distance.sum() / accesses.sum()
+  chance = by_distance.sum() / accesses
   if not (chance > noise) { return none }  // With no accesses, it's NaN.
 
   (nearest, farthest) = range_for(by_distance)
