@@ -13,7 +13,7 @@ None.
 7. Starting with a trillion keys costs me no more memory or time than starting with ten, and an operation's time doesn't grow in proportion to the keys or the deletions so far. While few keys are live, memory doesn't grow with the stream's length, though it may grow with the farthest repeat.
 8. With a scatter, every operation's key is from 0 to range − 1. Its room is judged by my plan's worst case over all seeds, in which a miss keeps the number that it has without a scatter.
 9. Whatever my trace holds, measuring it never crashes and its counts are exact. Its suggestion is one phase with the trace's own length and mix, which runs unless I give it more initial keys than a plan may have.
-10. A few far repeats, strays, a burst, or rereads at the end don't decide the rest of a suggestion, within the limits that README.md gives for each. A key that my trace keeps coming back to, from its start to its end, is never left out as a stray.
+10. A few far repeats, strays, a burst, or rereads at the end don't decide the rest of a suggestion, within the limits that docs/ESTIMATES.md gives for each. A key that my trace keeps coming back to, from its start to its end, is never left out as a stray.
 
 ## Other rules
 - A distance counts operations, and not distinct keys. A miss counts as an operation, but touches no key.

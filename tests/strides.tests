@@ -1,8 +1,8 @@
-// Checks README.md's recipe for a stride, by how well it hides the hot keys from a page cache.
+// Checks SCATTER.md's recipe for a stride, by how well it hides the hot keys from a page cache.
 import workloads { Mix, Phase, Plan, Scatter, Workload }
 import ./helpers { hit_rate, log_of }
 
-// These two functions are copied from README.md.
+// These two functions are copied from docs/SCATTER.md.
 fn stride_for(range: Int) -> Int {
   var stride = max(Int(i128(range) * 618_033_988_749_894_848 / 1_000_000_000_000_000_000), 1)
   while not spreads_well(stride, range) { stride += 1 }
@@ -34,11 +34,11 @@ fn hit_rate_by_full_page(initial_keys: Size, reads: Size, range: Int) -> F64 {
   hit_rate(pages, initial_keys / 1000)
 }
 
-const readme: [u8] = embed "../README.md"
+const guide: [u8] = embed "../docs/SCATTER.md"
 
-test "the recipe scatters a million keys in the usual ranges, with the README's strides" {
+test "the recipe scatters a million keys in the usual ranges, with SCATTER.md's strides" {
   range = each(1_000_000, 1 << 20, 1_000_000_000, 1 << 32, 1 << 53)
-  expect readme.contains("| {stride_for(range).with_commas()} |")
+  expect guide.contains("| {stride_for(range).with_commas()} |")
   expect hit_rate_by_full_page(1_000_000, 100_000, range) <= 46.0
 }
 
