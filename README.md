@@ -87,7 +87,7 @@ fn main() {
     for page in ["home", "news", "home", "shop", "home", "news"] { log.record(:read, page) }
   }
 
-  plan = log.suggest()  // Or log.suggest(initial_keys: n), if you know your store's size.
+  plan = log.suggest()  // Or log.suggest(initial_keys: n), if you know how many are in use.
   Console.print("{plan.initial_keys} keys, and {log.repeats_within(2)} repeats within 2 operations")
   for operation in Workload(plan) { Console.print("{operation.kind} {operation.key}") }
 }

@@ -4,8 +4,11 @@
 
 ## General limits
 
+- The `initial_keys` that you pass should be the keys in use, and not your store's whole size. If a trace reads 1,000 keys evenly and you pass a million, a cache of 1,000 hits on 15% of the imitation, against a real 99%.
+- Record an overwrite as an update, since an insertion is imitated by a new key.
 - The number of keys comes out low when the trace is skewed and misses most of them, or when insertions far outnumber them. A scan that never comes back to a key looks like a sample of a huge store, so pass `initial_keys` for one.
 - Skews below about 0.4 are hard to tell from 0, unless most keys are touched several times. With a billion keys, that goes for skews up to about 0.65.
+- One hot key sets the whole skew. With a health check as every tenth of 100,000 even reads of 100,000 keys, a cache of 10,000 hits on 70% of the imitation, against a real 18.5%.
 - Drift is missed if few keys get hot within a period, and repeats are missed if they reach further than a few percent of a drift's period. The skew then comes out low.
 - Keys that are hot only briefly, because drift is fast or deletions replace the store many times over, are suggested as repeats, with little or no skew.
 - Repeats can be missed under a steep skew, which then comes out low.
@@ -56,5 +59,6 @@ The suggestion then has that skew, those repeats and no drift. The test has thes
 - It misses a skew so mild, or a store so large, that few reads name inserted keys. With a billion keys, that can be a skew of 0.7. Pass `initial_keys` for a huge store, since a low estimate predicts too much for the newest keys.
 - It misses a feed that also has one key that's always far hotter than the newest.
 - It can't tell why new keys are favored. A ring can pass if its hot spot stays near the newest keys, if deletions keep handing its hot ranks to new keys, as those of `:popular_keys` do, or if it has many insertions and many repeats.
+- A feed whose reads fade faster than Zipf's law is imitated as much harder to cache, most of all if you pass `initial_keys`.
 - Only inserted keys set the skew. If other keys get more reads than the law gives them, the imitation is easier to cache than the trace.
 - Repeats are missed at distances where they don't about double the reads that the ranks explain, as with far repeats in a small store. The skew then comes out low. Many near repeats among many insertions make it come out high, and a skew as steep as 3 can bring up to about 15% of repeats that aren't there.

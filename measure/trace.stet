@@ -53,8 +53,8 @@ pub fn Trace.repeats_within(self, distance: Size) -> Int {
 }
 
 // Returns a plan of one phase that resembles the trace. Its length and mix are the trace's own, and
-// the rest are estimates. Pass initial_keys if you know it, since a trace only hints at the keys
-// that it never touched.
+// the rest are estimates. Pass initial_keys if you know how many keys are in use, since a trace
+// only hints at those that it never touched.
 pub fn Trace.suggest(self, initial_keys: Size? = none) -> Plan {
   claim never panics
   claim terminates
