@@ -6,8 +6,8 @@
 // worked out again from the split, and so on (expectation-maximization).
 //
 // The result is a *share* for each operation, which is the probability that it was a draw.
-import ./dating { Rank, Standing }
 import ./bands { Band, band_of, steps_by_band }
+import ./dating { Rank, Standing }
 import ./touch { Touch }
 
 const rounds = 30
@@ -70,14 +70,14 @@ fn split_accesses(
 
   var rates = first_repeat_rates(cells, waits, duration_of)
 
-  // A rate of 0 stays so, and the rounds take most of a suggestion's time.
+  // A rate of 0 stays so. Dropping those bands' candidates now makes every round shorter.
   cells.candidates.retain(candidate => rates[candidate.band] != 0.0)
 
   var draws = cells.accesses, shares = touch.access_weights(touches)
   for _ in 0..rounds {
     var repeats = List.filled(bands.count, 0.0), next_draws = copy cells.accesses
     for Candidate { at, cell, band } in cells.candidates {
-      if rates[band] == 0.0 { continue }
+      if rates[band] == 0.0 { continue }  // It has fallen to 0 in an earlier round.
       repeat_share = rates[band] / (rates[band] + draws[cell] / duration_of(cell))
       shares[at] = 1.0 - repeat_share
       repeats[band] += repeat_share

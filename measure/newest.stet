@@ -2,8 +2,8 @@
 //
 // The skew is fitted to the draws of dated keys, since only their ranks are known. So it doesn't
 // depend on how many other keys the store is thought to hold.
-import ./dating { Standing }
 import ./bands { band_of }
+import ./dating { Standing }
 import ./popularity { steepest_skew, total_weight }
 
 const least_skew = 0.25

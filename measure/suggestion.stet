@@ -1,8 +1,8 @@
 // Puts the estimates of a trace's settings together into a plan.
 import ../mix { Mix }
 import ../plan { Drift, Phase, Plan }
-import ./dating { Standing }
 import ./bursts { Bursts }
+import ./dating { Standing }
 import ./draws
 import ./drift
 import ./initial_keys { estimate_initial_keys }
